@@ -1,0 +1,18 @@
+# Notes
+
+## Open questions about the spec
+- **How large can a grid be?** The spec doesn't say. It's 4 to 26 squares a side: dogs can't be
+  placed on a grid of 2 or 3, and the key names each yard by a letter of the alphabet.
+- **What's a grade?** It's taken to be easy, medium or hard, by the hardest kind of deduction that
+  the key needs.
+
+## Rules that must always hold
+1. The printed answer is right: one dog in each row, column and yard, and no two dogs touch.
+2. There's no other answer.
+3. Every yard is in one piece.
+4. Moving a border never spoils the intended answer.
+5. A heavy line runs between any two neighboring yards, and nowhere inside a yard, so a
+   black-and-white copy is the same puzzle.
+6. I can follow the key from an empty grid to the answer without guessing, and no step crosses off
+   a square where a dog belongs.
+7. Nothing on the puzzle page but the borders tells me where a dog is.
