@@ -1,0 +1,121 @@
+// The grid, its yards, and what counts as an answer.
+
+pub const min_side = 4   // Two dogs would have to touch on a grid of 2 or 3.
+pub const max_side = 26  // The key names each yard by a letter.
+
+pub type Side = Int where min_side <= it <= max_side
+
+// The number of a row, a column or a yard, counted from 0.
+pub type Index = Int where 0 <= it < max_side
+
+pub data Cell { row: Index, column: Index }
+
+pub type Kind = yard | row | column
+
+// A yard, a row or a column. Each has to hold one dog.
+pub data Unit { kind: Kind, index: Index }
+
+// The grid is the top left corner of `yards`, and the rest of that is unused.
+pub type Board { pub readonly side: Side, yards: [[Index; max_side]; max_side] }
+  claim every cell: Cell { @yards[cell.row][cell.column] < @side }
+
+// Returns a board that's all yard 0.
+pub fn Board.new(side: Side) -> Board { Board { side, yards: [[0; max_side]; max_side] } }
+
+pub fn Board.has(self, cell: Cell) -> Bool { cell.row < @side and cell.column < @side }
+
+pub fn Board.yard_of(self, cell: Cell) -> Index { @yards[cell.row][cell.column] }
+
+pub fn Board.set_yard(edit self, cell: Cell, yard: Index) {
+  require yard < @side
+  claim @side == old @side
+  claim every other: Cell {
+    @yard_of(other) == if other == cell { yard } else { (old self).yard_of(other) }
+  }
+
+  @yards[cell.row][cell.column] = yard
+}
+
+// Returns the number of the yard, the row or the column that the cell is in.
+pub fn Board.index_of(self, kind: Kind, cell: Cell) -> Index {
+  match kind {
+    :yard => @yard_of(cell)
+    :row => cell.row
+    :column => cell.column
+  }
+}
+
+pub fn Board.is_in(self, unit: Unit, cell: Cell) -> Bool {
+  @index_of(unit.kind, cell) == unit.index
+}
+
+// Returns the cells in reading order.
+pub fn Board.cells(self) -> List<Cell> {
+  claim every cell: Cell { result.has(cell) == @has(cell) }
+
+  var cells = List<Cell>()
+  for row in 0..@side {
+    invariant every cell: Cell { cells.has(cell) == (@has(cell) and cell.row < row) }
+
+    for column in 0..@side {
+      invariant every cell: Cell {
+        cells.has(cell)
+          == (@has(cell) and (cell.row < row or (cell.row == row and cell.column < column)))
+      }
+
+      cells.push(Cell { row, column })
+    }
+  }
+
+  cells
+}
+
+// Whether two cells meet at a side or a corner, or are the same cell.
+pub fn are_touching(a: Cell, b: Cell) -> Bool {
+  -1 <= a.row - b.row <= 1 and -1 <= a.column - b.column <= 1
+}
+
+// Whether a dog on one of these cells rules out a dog on the other.
+pub fn Board.clash(self, a: Cell, b: Cell) -> Bool {
+  a != b
+    and (a.row == b.row or a.column == b.column or @yard_of(a) == @yard_of(b) or are_touching(a, b))
+}
+
+// The rules of the puzzle. An answer lists its dogs from the top row down.
+pub spec fn is_answer(board: Board, dogs: [Cell]) -> Bool {
+  dogs.size == board.side
+    and (every row, dog in dogs { dog.row == row and dog.column < board.side })
+    and every a in dogs {
+      every b in dogs {
+        if a != b {
+          a.column != b.column
+            and board.yard_of(a) != board.yard_of(b)
+            and ((a.row - b.row).abs() > 1 or (a.column - b.column).abs() > 1)
+        }
+      }
+    }
+}
+
+pub fn Board.is_solved_by(self, dogs: [Cell]) -> Bool {
+  claim result == is_answer(self, dogs)
+
+  if dogs.size != @side { return false }
+  for row, dog in dogs {
+    if dog.row != row or not @has(dog) { return false }
+  }
+
+  dogs.all(a => dogs.all(b => not @clash(a, b)))
+}
+
+// The rules only keep dogs apart, but there are as many dogs as units of each kind.
+pub proof fn every_unit_has_one_dog(board: Board, dogs: [Cell], unit: Unit) {
+  require is_answer(board, dogs), unit.index < board.side
+  claim any dog in dogs { board.is_in(unit, dog) }
+  claim every a in dogs {
+    every b in dogs {
+      if board.is_in(unit, a) and board.is_in(unit, b) { a == b }
+    }
+  }
+
+  pigeonhole_in_range(dogs, dog => board.index_of(unit.kind, dog), 0, board.side)
+}
