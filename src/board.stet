@@ -119,3 +119,75 @@ pub proof fn every_unit_has_one_dog(board: Board, dogs: [Cell], unit: Unit) {
 
   pigeonhole_in_range(dogs, dog => board.index_of(unit.kind, dog), 0, board.side)
 }
+
+pub spec fn share_a_side(a: Cell, b: Cell) -> Bool {
+  (a.row - b.row).abs() + (a.column - b.column).abs() == 1
+}
+
+// Returns the cells that are above, beside or below this one.
+pub fn Board.neighbors(self, cell: Cell) -> List<Cell> {
+  require @has(cell)
+  claim every other in result { @has(other) and share_a_side(cell, other) }
+
+  var found = List<Cell>()
+  if cell.row > 0 { found.push(Cell { ..cell, row: cell.row - 1 }) }
+  if cell.column > 0 { found.push(Cell { ..cell, column: cell.column - 1 }) }
+  if cell.column + 1 < @side { found.push(Cell { ..cell, column: cell.column + 1 }) }
+  if cell.row + 1 < @side { found.push(Cell { ..cell, row: cell.row + 1 }) }
+  found
+}
+
+// Whether these cells are all in the yard, and each after the first joins an earlier one.
+pub spec fn is_patch(board: Board, yard: Index, cells: [Cell]) -> Bool {
+  (every cell in cells { board.has(cell) and board.yard_of(cell) == yard })
+    and every i in 1..cells.size {
+      any j in 0..i { share_a_side(cells[j], cells[i]) }
+    }
+}
+
+// A yard is connected if one patch covers it.
+pub spec fn is_connected(board: Board, yard: Index) -> Bool {
+  any patch: [Cell] {
+    is_patch(board, yard, patch) and every cell: Cell {
+      if board.has(cell) and board.yard_of(cell) == yard { patch.has(cell) }
+    }
+  }
+}
+
+// Returns the cells that can be reached from `start` without leaving its yard.
+fn Board.patch_around(self, start: Cell) -> List<Cell> {
+  require @has(start)
+  claim is_patch(self, @yard_of(start), result)
+
+  var patch: List<Cell> = [start], done = 0
+  while done < patch.size {
+    invariant is_patch(self, @yard_of(start), patch)
+
+    from = patch[done]
+    for next in @neighbors(from) {
+      invariant is_patch(self, @yard_of(start), patch) and done < patch.size and patch[done] == from
+
+      if @yard_of(next) == @yard_of(start) and not patch.has(next) { patch.push(next) }
+    }
+
+    done += 1
+  }
+
+  patch
+}
+
+// Returns the yard's cells in reading order.
+pub fn Board.cells_of(self, yard: Index) -> List<Cell> {
+  claim every cell: Cell { result.has(cell) == (@has(cell) and @yard_of(cell) == yard) }
+
+  @cells().filter(cell => @yard_of(cell) == yard)
+}
+
+pub fn Board.is_in_one_piece(self, yard: Index) -> Bool {
+  claim if result { is_connected(self, yard) }
+
+  cells = @cells_of(yard)
+  start = cells.first() else return false
+  patch = @patch_around(start)
+  cells.all(cell => patch.has(cell))
+}

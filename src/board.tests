@@ -25,3 +25,15 @@ test "cells come in reading order" {
   cells = Board(4).cells()
   expect cells.size == 16 and cells[1] == at(0, 1) and cells[4] == at(1, 0)
 }
+
+test "a yard may wind, or surround another" {
+  board = drawn("AAAAA ABBCA ADBCA ADDCA AAEEA")
+  expect board.is_in_one_piece(each(0..5))
+}
+
+test "a yard isn't joined by a corner, or around the edge of the grid" {
+  expect not drawn("ABBB BABB CCCC DDDD").is_in_one_piece(0)
+  expect not drawn("BBBA ABBB CCCC DDDD").is_in_one_piece(0)
+}
+
+test "a yard with no cells isn't a piece" { expect not Board(4).is_in_one_piece(1) }
