@@ -18,3 +18,24 @@ pub fn at(row: Int, column: Int) -> Cell { Cell { row, column } }
 pub fn dogs_in(columns: [Int]) -> List<Cell> {
   List.filled_by(columns.size, row => at(row, columns[row]))
 }
+
+// Returns every answer, by trying each column for each row. It's written from the spec's words, and
+// shares no rule with the program.
+pub fn all_answers(board: Board) -> List<List<Cell>> {
+  var partial: List<List<Cell>> = [[]]
+  for row in 0..board.side {
+    var longer = List<List<Cell>>()
+    for dogs in partial {
+      for column in 0..board.side {
+        yard = board.yard_of(at(row, column))
+        is_taken = dogs.any(dog => dog.column == column or board.yard_of(dog) == yard)
+        is_beside = dogs.last() is some(above) and (above.column - column).abs() == 1
+        if not is_taken and not is_beside { longer.push(dogs + [at(row, column)]) }
+      }
+    }
+
+    partial = longer
+  }
+
+  partial
+}
