@@ -191,3 +191,16 @@ pub fn Board.is_in_one_piece(self, yard: Index) -> Bool {
   patch = @patch_around(start)
   cells.all(cell => patch.has(cell))
 }
+
+// Returns the same yards, numbered in the order that a reader meets them. The numbers then depend
+// on the borders alone, and can't hint at which row has a yard's dog.
+pub fn Board.in_reading_order(self) -> Board {
+  var renumbered = Board(@side), met = List<Index>()
+  for cell in @cells() {
+    yard = @yard_of(cell)
+    met.push_unique(yard)
+    renumbered.set_yard(cell, met.find(yard) else panic("it was just added"))
+  }
+
+  renumbered
+}
