@@ -7,9 +7,9 @@ import ./deduction { Confinement, Deduction, Group, is_open_answer }
 const max_group = 4
 
 pub table Grade | rank: Int | needs: Str {
-  easy          | 1         | "every step looks at one yard, row or column"
-  medium        | 2         | "some step asks where a dog would crowd out another"
-  hard          | 3         | "some step looks at several yards, rows or columns together"
+  easy          | 1         | "each looks at just one yard, row or column"
+  medium        | 2         | "at least one asks where a dog would crowd out another"
+  hard          | 3         | "at least one looks at several yards, rows or columns together"
 }
 
 pub fn grade_of(deduction: Deduction) -> Grade {

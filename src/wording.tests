@@ -1,0 +1,116 @@
+import ./maker
+import ./samples { at, drawn }
+import ./solver { Grade }
+
+test "the key of a hard puzzle" {
+  puzzle = Puzzle.of(drawn("AABBB AABBB ACCBB DDEEB DDEEE")) else panic("it has one answer")
+  expect key_text(puzzle, 7) == """
+    Dogs Avoiding Eye Contact: the key
+    5 by 5, hard, no. 7
+    Grade: hard. It takes 9 steps, and at least one looks at several yards, rows or columns together.
+
+    Each letter is a yard, and its dog is in brackets.
+
+        1  2  3  4  5
+     1  A [A] B  B  B
+     2  A  A  B  B [B]
+     3  A  C [C] B  B
+     4 [D] D  E  E  B
+     5  D  D  E [E] E
+
+    {key_legend}
+
+    1. What's left of Cleo's yard lies in row 3, so cross off the rest of that row.
+    2. A dog at r2c2, r2c3, r4c2 or r4c3 would leave no room in Cleo's yard, so cross them off.
+    3. A dog at r4c5 would leave no room in column 4, so cross it off.
+    4. What's left of Archie's and Daisy's yards lies in columns 1 and 2, so cross off the rest of those columns.
+    5. Only one square is left in Cleo's yard, so Cleo sits at r3c3.
+    6. Only one square is left in row 4, so Daisy sits at r4c1.
+    7. Only one square is left in Archie's yard, so Archie sits at r1c2.
+    8. Only one square is left in Biscuit's yard, so Biscuit sits at r2c5.
+    9. Only one square is left in Echo's yard, so Echo sits at r5c4.
+
+    """
+}
+
+test "the yards are lettered from A to Z" {
+  expect List.filled_by(26, yard => "{yard_letter(yard)}").join("") == "ABCDEFGHIJKLMNOPQRSTUVWXYZ"
+}
+
+// Someone with a pencil, who has only the grid and the key's sentences, and checks each one.
+type Reader { board: Board, open: List<Cell>, dogs: List<Cell> = [] }
+
+fn between(text: Str, before: Str, after: Str) -> Str {
+  (_, some(rest)) = text.cut_text(before) else panic("no `{before}` in: {text}")
+  (middle, some(_)) = rest.cut_text(after) else panic("no `{after}` in: {text}")
+  middle
+}
+
+fn read_cell(name: Str) -> Cell {
+  (row, some(column)) = name.trim_chars(",").trim_prefix("r").cut('c') else panic("{name}?")
+  at((row.to_int() else panic("{name}?")) - 1, (column.to_int() else panic("{name}?")) - 1)
+}
+
+// Returns the open cells of each unit in a phrase such as "rows 1 and 2".
+fn Reader.units_in(self, phrase: Str) -> List<List<Cell>> {
+  var units = List<List<Cell>>()
+  for word in phrase.words() {
+    if word.trim_chars(",").to_int() is some(number) {
+      is_row = phrase.starts_with("row")
+      units.push(@open.filter(cell => (if is_row { cell.row } else { cell.column }) == number - 1))
+    } else if word.contains("'s") {
+      units.push(@open.filter(cell => @board.yard_of(cell) == Int(word[0] - 'A')))
+    }
+  }
+
+  units
+}
+
+fn Reader.follow(edit self, sentence: Str) {
+  if sentence.starts_with("Only one") {
+    dog = read_cell(between(sentence, "sits at ", "."))
+    expect @units_in(between(sentence, "left in ", ", so")) == [[dog]]
+    expect Int(between(sentence, ", so ", " sits")[0] - 'A') == @board.yard_of(dog)
+    @open.retain(cell => not @board.clash(cell, dog))
+    @dogs.push(dog)
+  } else if sentence.starts_with("A dog at") {
+    spots = @units_in(between(sentence, "room in ", ", so"))[0]
+    for word in between(sentence, "dog at ", " would").words() {
+      if word == "or" { continue }
+      crossed = read_cell(word)
+      expect @open.has(crossed) and spots.all(spot => @board.clash(crossed, spot))
+      @open.retain(cell => cell != crossed)
+    }
+  } else {
+    inner = @units_in(between(sentence, "left of ", " lies in"))
+    outer = @units_in(between(sentence, "lies in ", ", so"))
+    expect inner.size == outer.size
+    expect inner.all(unit => unit.all(cell => outer.any(other => other.has(cell))))
+    @open.retain(cell => inner.any(unit => unit.has(cell)) or not outer.any(unit => unit.has(cell)))
+  }
+}
+
+type TestSide = Int where 5 <= it <= 8
+
+fn expect_followable(side: Int, grade: Grade, seed: u64) {
+  puzzle = maker.make(side, grade, seed) else panic("the search gave up")
+  var reader = Reader { board: puzzle.board, open: puzzle.board.cells() }
+  for step in puzzle.steps {
+    before = reader.open
+    reader.follow(explain(puzzle.board, step))
+    expect step.crossed == before.filter(cell => not reader.open.has(cell))
+  }
+
+  expect reader.dogs.sorted_by(dog => dog.row) == puzzle.dogs
+}
+
+test "each sentence is true, and they lead to the answer" (
+  side: TestSide,
+  grade: Grade,
+  seed: u64,
+) {
+  set_time_limit(120s)
+  expect_followable(side, grade, seed)
+}
+
+test "a key with rows and columns past 9 can be followed" { expect_followable(11, :hard, 1) }
