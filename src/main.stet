@@ -3,6 +3,7 @@ import cli
 import io
 import ./board { Side }
 import ./maker
+import ./pages
 import ./puzzle { Puzzle }
 import ./solver { Grade }
 import ./wording
@@ -26,7 +27,11 @@ Options is cli.Cli {
 fn save(folder: Path, puzzle: Puzzle, seed: u64) -> List<Text> {
   side = puzzle.board.side
   stem = "dogs-{side}x{side}-{puzzle.grade.name}-{seed}"
-  files: List<(Text, Text)> = [("{stem}-key.txt", wording.key_text(puzzle, seed))]
+  files: List<(Text, Text)> = [
+    ("{stem}-key.txt", wording.key_text(puzzle, seed)),
+    // This is last, so that a puzzle is never left without its key.
+    ("{stem}-puzzle.svg", pages.puzzle_page(puzzle.board, wording.caption(puzzle, seed))),
+  ]
   io.make_folders(folder)
   for (name, contents) in files { io.save("{folder}/{name}", contents) }
   files.map(((name, _)) => name)

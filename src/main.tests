@@ -13,11 +13,14 @@ test "it saves the puzzle's files, and prints its grade" with scenarios {
         5 by 5, easy, no. 7
         Grade: easy. It takes {puzzle.steps.size} steps, and each looks at just one yard, row or column.
         Saved dogs-5x5-easy-7-key.txt
+        Saved dogs-5x5-easy-7-puzzle.svg
 
         """,
     }
 
     expect read_file("news/may/dogs-5x5-easy-7-key.txt") == wording.key_text(puzzle, 7)
+    expect read_file("news/may/dogs-5x5-easy-7-puzzle.svg")
+      == pages.puzzle_page(puzzle.board, "5 by 5, easy, no. 7")
   })
 }
 
