@@ -2,6 +2,7 @@
 import markup
 import ./board { Board, Cell, Index, max_side }
 import ./fences
+import ./puzzle { Puzzle }
 import ./wording
 
 pub const cell_size = 60
@@ -27,12 +28,15 @@ pub fn grid(board: Board) -> Html {
       """)
   }
 
+  // A larger grid is scaled down further, so its numbers start out larger.
+  number_size = board.side * 3 / 2
+  gap = heavy_line + number_size / 3
   for index in 0..board.side {
     middle = index * cell_size + cell_size / 2
     labels.push(yard_label(board, index))
     labels.push("""
-      <text x="{middle}" y="-11" text-anchor="middle">{index + 1}</text>
-      <text x="-11" y="{middle + 6}" text-anchor="end">{index + 1}</text>
+      <text x="{middle}" y="{-gap}" font-size="{number_size}" text-anchor="middle">{index + 1}</text>
+      <text x="{-gap}" y="{middle + number_size / 3}" font-size="{number_size}" text-anchor="end">{index + 1}</text>
 
       """)
   }
@@ -48,7 +52,7 @@ pub fn grid(board: Board) -> Html {
     <g stroke="#666" stroke-width="1">
     {squares}</g>
     <path stroke="#000" stroke-width="{heavy_line}" stroke-linecap="square" fill="none" d="{heavy}"/>
-    <g font-size="15" fill="#333">
+    <g font-size="14" fill="#333">
     {labels}</g>
     """
 }
@@ -57,9 +61,51 @@ pub fn grid(board: Board) -> Html {
 fn yard_label(board: Board, yard: Index) -> Html {
   first = board.cells_of(yard).first() else panic("every yard has a cell")
   """
-    <text x="{first.column * cell_size + 6}" y="{first.row * cell_size + 18}" font-weight="bold">{wording.yard_letter(yard)}</text>
+    <text x="{first.column * cell_size + 6}" y="{first.row * cell_size + 17}" font-weight="bold">{wording.yard_letter(yard)}</text>
 
     """
+}
+
+// Draws what the key adds to the grid: the dogs, and in each cell the step that settles it.
+pub fn solution(puzzle: Puzzle) -> Html {
+  var marks = List<Html>()
+  for at, step in puzzle.steps {
+    for cell in step.crossed {
+      (x, y) = center_of(cell)
+      marks.push("""
+        <text x="{x}" y="{y + 7}" font-size="19" fill="#444">{at + 1}</text>
+
+        """)
+    }
+
+    if step.deduction is :last_spot(_, spot) {
+      (x, y) = center_of(spot)
+      marks.push(dog(x, y + 7, glance_away(spot, puzzle.dogs), puzzle.board.yard_of(spot)))
+      marks.push("""
+        <circle cx="{x + 17}" cy="{y - 17}" r="10.5"/>
+        <text x="{x + 17}" y="{y - 12}" font-size="13" font-weight="bold" fill="#fff">{at + 1}</text>
+
+        """)
+    }
+  }
+
+  """
+    <g text-anchor="middle">
+    {marks}</g>
+    """
+}
+
+fn center_of(cell: Cell) -> (Int, Int) {
+  (cell.column * cell_size + cell_size / 2, cell.row * cell_size + cell_size / 2)
+}
+
+// A dog looks away from the one that's nearest.
+fn glance_away(spot: Cell, dogs: [Cell]) -> Glance {
+  others = dogs.filter(other => other != spot)
+  nearest = others.min_by(
+    other => (other.row - spot.row).pow(2) + (other.column - spot.column).pow(2)
+  ) else panic("there are several dogs")
+  if nearest.column > spot.column { :left } else { :right }
 }
 
 pub type Glance = left | right

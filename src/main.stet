@@ -27,10 +27,12 @@ Options is cli.Cli {
 fn save(folder: Path, puzzle: Puzzle, seed: u64) -> List<Text> {
   side = puzzle.board.side
   stem = "dogs-{side}x{side}-{puzzle.grade.name}-{seed}"
+  caption = wording.caption(puzzle, seed)
   files: List<(Text, Text)> = [
     ("{stem}-key.txt", wording.key_text(puzzle, seed)),
+    ("{stem}-key.svg", pages.key_page(puzzle, caption)),
     // This is last, so that a puzzle is never left without its key.
-    ("{stem}-puzzle.svg", pages.puzzle_page(puzzle.board, wording.caption(puzzle, seed))),
+    ("{stem}-puzzle.svg", pages.puzzle_page(puzzle.board, caption)),
   ]
   io.make_folders(folder)
   for (name, contents) in files { io.save("{folder}/{name}", contents) }

@@ -1,5 +1,5 @@
 // These tests run the real main on a simulated machine.
-import server/scenarios { CommandResult, read_file, run_command }
+import server/scenarios { CommandResult, read_file, run_command, write_file }
 
 fn with_tool(scene: fn()) {
   scenarios.run(main, autostart: false, files: [("taken", "")], scene)
@@ -13,12 +13,15 @@ test "it saves the puzzle's files, and prints its grade" with scenarios {
         5 by 5, easy, no. 7
         Grade: easy. It takes {puzzle.steps.size} steps, and each looks at just one yard, row or column.
         Saved dogs-5x5-easy-7-key.txt
+        Saved dogs-5x5-easy-7-key.svg
         Saved dogs-5x5-easy-7-puzzle.svg
 
         """,
     }
 
     expect read_file("news/may/dogs-5x5-easy-7-key.txt") == wording.key_text(puzzle, 7)
+    expect read_file("news/may/dogs-5x5-easy-7-key.svg")
+      == pages.key_page(puzzle, "5 by 5, easy, no. 7")
     expect read_file("news/may/dogs-5x5-easy-7-puzzle.svg")
       == pages.puzzle_page(puzzle.board, "5 by 5, easy, no. 7")
   })
@@ -55,5 +58,13 @@ test "a folder that can't be made is reported" with scenarios {
   with_tool(() => {
     result = run_command("taken --size 4")
     expect result.exit_code == 1 and result.stdout == "" and result.stderr.contains("taken")
+  })
+}
+
+test "a puzzle isn't saved if its key can't be" with scenarios {
+  with_tool(() => {
+    write_file("out/dogs-4x4-easy-1-key.{each("txt", "svg")}/in-the-way", "")
+    expect run_command("out --size 4 --grade easy --seed 1").exit_code == 1
+    expect read_file("out/dogs-4x4-easy-1-puzzle.svg") is none
   })
 }

@@ -1,13 +1,19 @@
 // Lays out the pages as SVG files.
 import markup
+import unicode/wrapping
 import ./board { Board }
 import ./drawing { cell_size }
+import ./puzzle { Puzzle }
 import ./wording
 
 const page_width = 680
 const margin = 60
 const grid_width = page_width - 2 * margin
 const grid_top = 190
+const line_height = 19
+
+// SVG doesn't wrap text, and the reader's font is unknown, so this leaves some room to spare.
+const line_characters = 86.0
 
 // This is given the board and not the Puzzle, so it has no answer to give away.
 pub fn puzzle_page(board: Board, caption: Str) -> Text {
@@ -21,6 +27,44 @@ pub fn puzzle_page(board: Board, caption: Str) -> Text {
     </g>
     {fitted(board, drawing.grid(board))}
     """)
+}
+
+pub fn key_page(puzzle: Puzzle, caption: Str) -> Text {
+  var prose = List<Html>(), y = grid_top + grid_width + 40
+  add_paragraph(edit prose, edit y, margin, wording.grade_line(puzzle))
+  add_paragraph(edit prose, edit y, margin, wording.key_legend)
+  for at, step in puzzle.steps {
+    prose.push("""
+      <text x="{margin + 22}" y="{y}" font-weight="bold" text-anchor="end">{at + 1}.</text>
+
+      """)
+    add_paragraph(edit prose, edit y, margin + 30, wording.explain(puzzle.board, step))
+  }
+
+  center = page_width / 2
+  grid = Html.join([drawing.grid(puzzle.board), drawing.solution(puzzle)])
+  page(y + 20, wording.title, """
+    <g font-size="17" text-anchor="middle">
+    <text x="{center}" y="104" font-weight="bold">The key to {caption}</text>
+    <text x="{center}" y="128">Each number is the step that crosses off that square, or places its dog.</text>
+    </g>
+    {fitted(puzzle.board, grid)}
+    <g font-size="14">
+    {prose}</g>
+    """)
+}
+
+// Writes the words from (x, y), and moves y below them.
+fn add_paragraph(edit prose: List<Html>, edit y: Int, x: Int, words: Str) {
+  for line in wrapping.at_spaces(words, line_characters, word => F64(word.char_count())) {
+    prose.push("""
+      <text x="{x}" y="{y}">{line}</text>
+
+      """)
+    y += line_height
+  }
+
+  y += line_height / 3
 }
 
 // Scales a drawing of the grid to fill the page's width.

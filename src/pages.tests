@@ -1,7 +1,9 @@
 import random
 import ./board { Cell, Side }
 import ./layout { Layout }
+import ./maker
 import ./samples { drawn }
+import ./solver { Grade }
 
 // Rebuilds the yards from the heavy lines alone, as someone with a photocopy would.
 fn read_photocopy(svg: Str, side: Side) -> Board {
@@ -49,5 +51,35 @@ test "each of 26 yards has its own color and letter" {
   colors = squares.map(line => "{line.last_bytes(10)}")
   expect squares.size == 26 * 26 and Set.of(colors).size == 26
   for i, color in colors { expect color == colors[i - i % 26] }
-  expect svg.contains("<text x=\"6\" y=\"1518\" font-weight=\"bold\">Z</text>")
+  expect svg.contains("<text x=\"6\" y=\"1517\" font-weight=\"bold\">Z</text>")
+}
+
+test "the key shows each dog, the step that settles each cell, and every sentence" {
+  puzzle = maker.make(each(5, 8), each(Grade.all), 3) else panic("the search gave up")
+  side = puzzle.board.side
+  svg = key_page(puzzle, "")
+  expect read_photocopy(svg, side) == puzzle.board
+  expect svg.count("font-size=\"19\"") == side * side - side and svg.count("r=\"10.5\"") == side
+  for dog in puzzle.dogs {
+    expect svg.contains("translate({dog.column * 60 + 30} {dog.row * 60 + 37})")
+  }
+
+  var prose = ""
+  for line in svg.lines().filter(line => line.starts_with("<text")) {
+    if line.trim_suffix("</text>").cut('>') is (_, some(words)) { prose.add("{words} ") }
+  }
+
+  for at, step in puzzle.steps {
+    sentence = wording.explain(puzzle.board, step)
+    expect prose.replace("&#39;", "'").contains(" {at + 1}. {sentence} ")
+    for cell in step.crossed {
+      place = "x=\"{cell.column * 60 + 30}\" y=\"{cell.row * 60 + 37}\""
+      expect svg.contains("<text {place} font-size=\"19\" fill=\"#444\">{at + 1}</text>")
+    }
+  }
+}
+
+test "the only dogs on the puzzle page are the two beside its title" {
+  puzzle = maker.make(8, :medium, 3) else panic("the search gave up")
+  expect puzzle_page(puzzle.board, "").count("<ellipse") == 2
 }

@@ -6,7 +6,7 @@ import ./solver { Step }
 
 pub const title = "Dogs Avoiding Eye Contact"
 
-pub const key_legend = "r2c5 means row 2, column 5. Whenever you place a dog, cross off the rest of its row, column and yard, and the squares that touch it."
+pub const key_legend = "Archie's yard is marked A, and so on. r2c5 means row 2, column 5. Whenever you place a dog, cross off the rest of its row, column and yard, and the squares that touch it."
 
 // Each yard belongs to the dog whose name starts with its letter.
 const dog_names: [Str; max_side] = [

@@ -8,5 +8,5 @@ grep -q '^Grade: medium' printed
 diff -r first second
 
 # The largest grid.
-"$PROGRAM" large --size 26 --grade hard --seed 1 > /dev/null
-[ "$(grep -c ' sits at ' large/dogs-26x26-hard-1-key.txt)" = 26 ]
+"$PROGRAM" large --size 26 --grade hard --seed 5 > /dev/null
+[ "$(grep -c ' sits at ' large/dogs-26x26-hard-5-key.txt)" = 26 ]
