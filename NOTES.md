@@ -16,3 +16,12 @@
 6. I can follow the key from an empty grid to the answer without guessing, and no step crosses off
    a square where a dog belongs.
 7. Nothing on the puzzle page but the borders tells me where a dog is.
+
+## Other rules
+- Every yard has at least two squares, since a yard of one gives its dog away.
+- Yards are lettered and colored in reading order, and each belongs to the dog with that initial.
+- The key always takes the easiest deduction that gets somewhere, even one that turns out not to be
+  needed.
+- A hard puzzle of size 4 is refused, because trying every 4 by 4 board found none.
+- The folder is made if it's missing. Running the same options again replaces that puzzle's files.
+- The puzzle is saved after its keys, so it's never there without them.
