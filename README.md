@@ -16,7 +16,7 @@ It prints the grade, and saves three files in the folder that you name:
 | dogs-6x6-easy-42-key.svg | The answer, the grade and the deductions in order. Each square shows the step that settles it |
 | dogs-6x6-easy-42-key.txt | The key as text, to paste into an article |
 
-`--size` is 4 to 26. Up to 12 takes under a second. 26 takes about ten seconds, and at times a
+`--size` is 4 to 26. Up to 12 takes a second or less. 26 takes about ten seconds, and at times a
 minute, and is best printed as a poster.
 
 | `--grade` | The hardest deduction that it needs |

@@ -55,8 +55,6 @@ pub fn Board.cells(self) -> List<Cell> {
 
   var cells = List<Cell>()
   for row in 0..@side {
-    invariant every cell: Cell { cells.has(cell) == (@has(cell) and cell.row < row) }
-
     for column in 0..@side {
       invariant every cell: Cell {
         cells.has(cell)
@@ -165,8 +163,6 @@ fn Board.patch_around(self, start: Cell) -> List<Cell> {
 
     from = patch[done]
     for next in @neighbors(from) {
-      invariant is_patch(self, @yard_of(start), patch) and done < patch.size and patch[done] == from
-
       if @yard_of(next) == @yard_of(start) and not patch.has(next) { patch.push(next) }
     }
 

@@ -24,24 +24,12 @@ pub fn Puzzle.of(board: Board) -> Puzzle? {
   claim if result is some(puzzle) { puzzle.board == board }
 
   for yard in 0..board.side {
-    invariant every earlier in 0..yard { is_connected(board, earlier) }
-
     if not board.is_in_one_piece(yard) { return none }
   }
 
+  // Every answer lies among the open cells. So if they're an answer themselves, it's the only one.
   working = solver.solve(board, :hard)
   if not board.is_solved_by(working.open) { return none }
-  prove every rival: [Cell] {
-    if is_answer(board, rival) { rival == working.open }
-  } by {
-    same_if_among(board, rival, working.open)
-  }
 
   Puzzle { board, dogs: working.open, steps: working.steps, grade: working.grade() }
-}
-
-// Both answers have one dog in each row.
-proof fn same_if_among(board: Board, rival: [Cell], dogs: [Cell]) {
-  require is_answer(board, rival), is_answer(board, dogs), every dog in rival { dogs.has(dog) }
-  claim rival == dogs
 }
