@@ -32,6 +32,23 @@ test "the seed decides the puzzle" {
   expect make(7, :medium, 5)?.board != make(7, :medium, 6)?.board
 }
 
+// Don't update these boards to suit a change. Someone has printed them, and will want their keys.
+test "a number still gives the puzzle that it always has" {
+  expect make(4, :easy, 0)?.board == drawn("AABB CABB CCBB CDDB")
+  expect make(4, :medium, 42)?.board == drawn("AAAB AABB CCBB CDDD")
+  expect make(5, :hard, 42)?.board == drawn("AAAAA BBCAD BCCED BEEED EEEDD")
+  expect make(6, :easy, 42)?.board == drawn("AAAAAA ABAAAA CBBAAD CCBBBD EBBFFD EEEEFF")
+  expect make(6, :medium, 999_999)?.board == drawn("ABBCCC AABCCC AAACDD AAACCE AAFFEE AAEEEE")
+  expect make(6, :hard, u64.max_value())?.board
+    == drawn("AAAABB CCCCBB CCCDDB EFFDDB EFDDBB FFBBBB")
+  expect make(8, :easy, 1)?.board
+    == drawn("AAAABBBB AAACBBBD AAACCBBD AEEBCCBB EEBBBBBB EFBBBBBB FFGGBBBB FFGGHHBB")
+  expect make(8, :medium, 1)?.board
+    == drawn("ABBBBBBB ACCCBCBD AACCCCBD EEECCCBB EFECBBBB EFECBBBB EFGGBBBB FFFGHHBB")
+  expect make(8, :hard, 1)?.board
+    == drawn("AABCCCDC ABBCECDC AAAAECCC FAEEEECC FFFEGECC FFFEGGHC FFFGGGHH FFFGGGGG")
+}
+
 test "trading keeps the dogs that were hidden at the start" (side: SmallSide, seed: u64) {
   var rng = random.new(seed)
   start = Layout.random(side, edit rng)
