@@ -125,7 +125,9 @@ pub spec fn share_a_side(a: Cell, b: Cell) -> Bool {
 // Returns the cells that are above, beside or below this one.
 pub fn Board.neighbors(self, cell: Cell) -> List<Cell> {
   require @has(cell)
-  claim every other in result { @has(other) and share_a_side(cell, other) }
+  claim every other: Cell {
+    result.has(other) == (@has(other) and share_a_side(cell, other))
+  }
 
   var found = List<Cell>()
   if cell.row > 0 { found.push(Cell { ..cell, row: cell.row - 1 }) }
@@ -152,20 +154,56 @@ pub spec fn is_connected(board: Board, yard: Index) -> Bool {
   }
 }
 
+// Whether `cells` has each of the yard's cells that's beside one of `from`.
+spec fn has_all_beside(board: Board, yard: Index, cells: [Cell], from: [Cell]) -> Bool {
+  every cell in from {
+    every next: Cell {
+      if board.has(next) and board.yard_of(next) == yard and share_a_side(cell, next) {
+        cells.has(next)
+      }
+    }
+  }
+}
+
+// If there's no way out of `reached`, a patch is either all inside it or all outside.
+proof fn patch_is_in_or_out(board: Board, yard: Index, reached: [Cell], patch: [Cell], at: Int) {
+  require is_patch(board, yard, patch), has_all_beside(board, yard, reached, reached)
+  require 0 <= at < patch.size
+  claim reached.has(patch[at]) == reached.has(patch[0])
+  decreases at
+
+  prove every earlier in 0..at { reached.has(patch[earlier]) == reached.has(patch[0]) } by {
+    patch_is_in_or_out(board, yard, reached, patch, earlier)
+  }
+}
+
 // Returns the cells that can be reached from `start` without leaving its yard.
 fn Board.patch_around(self, start: Cell) -> List<Cell> {
   require @has(start)
-  claim is_patch(self, @yard_of(start), result)
+  claim is_patch(self, @yard_of(start), result) and result.has(start)
+  claim has_all_beside(self, @yard_of(start), result, result)
 
   var patch: List<Cell> = [start], done = 0
   while done < patch.size {
-    invariant is_patch(self, @yard_of(start), patch)
+    invariant is_patch(self, @yard_of(start), patch) and patch.has(start)
+    invariant done <= patch.size and has_all_beside(self, @yard_of(start), patch, patch[..done])
 
     from = patch[done]
-    for next in @neighbors(from) {
+    beside = @neighbors(from)
+    spec before = patch
+    for at, next in beside {
+      invariant before.is_prefix_of(patch)
+      invariant every cell in beside[..at] {
+        if @yard_of(cell) == @yard_of(start) { patch.has(cell) }
+      }
+
       if @yard_of(next) == @yard_of(start) and not patch.has(next) { patch.push(next) }
     }
 
+    prove every cell in before { patch.has(cell) }
+    prove has_all_beside(self, @yard_of(start), patch, before[..done])
+    prove has_all_beside(self, @yard_of(start), patch, [from])
+    prove patch[..done + 1] == before[..done] + [from]
     done += 1
   }
 
@@ -180,12 +218,60 @@ pub fn Board.cells_of(self, yard: Index) -> List<Cell> {
 }
 
 pub fn Board.is_in_one_piece(self, yard: Index) -> Bool {
-  claim if result { is_connected(self, yard) }
+  claim result
+    == (is_connected(self, yard) and any cell: Cell { @has(cell) and @yard_of(cell) == yard })
 
   cells = @cells_of(yard)
   start = cells.first() else return false
   patch = @patch_around(start)
+  prove every other: [Cell] {
+    if is_patch(self, yard, other) {
+      every at in 0..other.size { patch.has(other[at]) == patch.has(other[0]) }
+    }
+  } by {
+    prove every at in 0..other.size { patch.has(other[at]) == patch.has(other[0]) } by {
+      patch_is_in_or_out(self, yard, patch, other, at)
+    }
+  }
+
   cells.all(cell => patch.has(cell))
+}
+
+// Whether the yard is in one piece, and has at least two cells. One would give its dog away.
+pub spec fn is_fair_yard(board: Board, yard: Index) -> Bool {
+  is_connected(board, yard) and any a: Cell {
+    any b: Cell {
+      a != b
+        and board.has(a)
+        and board.has(b)
+        and board.yard_of(a) == yard
+        and board.yard_of(b) == yard
+    }
+  }
+}
+
+pub fn Board.has_fair_yard(self, yard: Index) -> Bool {
+  claim result == is_fair_yard(self, yard)
+
+  cells = @cells_of(yard)
+  start = cells.first() else return false
+  cells.any(cell => cell != start) and @is_in_one_piece(yard)
+}
+
+// A yard stays fair as long as it has the same cells, whatever happens to the others.
+pub proof fn same_cells_stay_fair(before: Board, after: Board, yard: Index) {
+  require is_fair_yard(before, yard), after.side == before.side
+  require every cell: Cell {
+    (after.yard_of(cell) == yard) == (before.yard_of(cell) == yard)
+  }
+
+  claim is_fair_yard(after, yard)
+
+  prove every patch: [Cell] {
+    if is_patch(before, yard, patch) { is_patch(after, yard, patch) }
+  }
+
+  prove is_connected(after, yard)
 }
 
 // Returns the same yards, numbered in the order that a reader meets them. The numbers then depend

@@ -1,16 +1,23 @@
 // A puzzle in the making: hidden dogs, and yards whose borders can still move.
 import random { Rng }
-import ./board { Board, Cell, Index, Side, are_touching, is_answer }
-
-// A yard of one cell would give its dog away.
-pub const min_yard_cells = 2
+import ./board {
+  Board, Cell, Index, Side, are_touching, is_answer, is_fair_yard, same_cells_stay_fair,
+}
 
 pub type Layout { pub readonly board: Board, pub readonly dogs: List<Cell> }
   // However the borders move, the hidden dogs are an answer.
   claim is_answer(@board, @dogs)
+  // And every yard is in one piece, with two cells or more.
+  claim every yard in 0..@board.side { is_fair_yard(@board, yard) }
 
+// Returns none if the dogs aren't an answer, or if a yard is in pieces or too small.
 pub fn Layout.of(board: Board, dogs: [Cell]) -> Layout? {
-  claim (result is not none) == is_answer(board, dogs)
+  claim (result is not none)
+    == (is_answer(board, dogs) and every yard in 0..board.side { is_fair_yard(board, yard) })
+
+  for yard in 0..board.side {
+    if not board.has_fair_yard(yard) { return none }
+  }
 
   if board.is_solved_by(dogs) { Layout { board, dogs: copy dogs } } else { none }
 }
@@ -18,7 +25,8 @@ pub fn Layout.of(board: Board, dogs: [Cell]) -> Layout? {
 // Hides dogs at random, and grows a yard around each. There are usually many rival answers.
 pub fn Layout.random(side: Side, edit rng: Rng) -> Layout {
   dogs = hide_dogs(side, edit rng)
-  Layout.of(grow_yards(side, dogs, edit rng), dogs) else panic("each dog has its own yard")
+  Layout.of(grow_yards(side, dogs, edit rng), dogs)
+    else panic("each yard grew from its dog and one more cell")
 }
 
 // Every arrangement is equally likely. At least one shuffle in twelve keeps the dogs apart.
@@ -80,7 +88,12 @@ pub fn Layout.traded(self, cell: Cell, receiver: Index) -> Layout? {
 
   var board = @board
   board.set_yard(cell, receiver)
-  if board.cells_of(giver).size < min_yard_cells { return none }
-  if not board.is_in_one_piece(giver) or not board.is_in_one_piece(receiver) { return none }
+  if not board.has_fair_yard(giver) or not board.is_in_one_piece(receiver) { return none }
+  prove every yard in 0..board.side {
+    if yard != giver and yard != receiver { is_fair_yard(board, yard) }
+  } by {
+    same_cells_stay_fair(@board, board, yard)
+  }
+
   Layout { board, dogs: @dogs }
 }

@@ -52,3 +52,9 @@ test "a trade that would do harm is refused" {
     Layout.of(drawn("AABB CCBB CCDB CDDD"), dogs_in([1, 3, 0, 2])) else panic("it's an answer")
   expect small.traded(at(0, 0), 2) is none  // Yard A would be only its dog.
 }
+
+test "a layout can't start with a yard in pieces, or one that's only its dog" {
+  board = drawn(each("AAAB AABB CCDB CDDA", "BABB BBBB CCDB CDDD"))
+  dogs = dogs_in([1, 3, 0, 2])
+  expect board.is_solved_by(dogs) and Layout.of(board, dogs) is none
+}

@@ -1,6 +1,6 @@
 // A finished puzzle. Only a Puzzle can be printed, so its claims hold of all that the command
 // writes.
-import ./board { Board, Cell, is_answer, is_connected }
+import ./board { Board, Cell, is_answer, is_fair_yard }
 import ./solver { Grade, Step, spares }
 
 pub type Puzzle {
@@ -14,17 +14,18 @@ pub type Puzzle {
   claim every rival: [Cell] {
     if is_answer(@board, rival) { rival == @dogs }
   }
-  claim every yard in 0..@board.side { is_connected(@board, yard) }
+  // Every yard is in one piece, with two cells or more.
+  claim every yard in 0..@board.side { is_fair_yard(@board, yard) }
   // The key never crosses off a dog.
   claim spares(@steps, @dogs)
 
-// Works out the answer from the borders alone. Returns none if a yard is in pieces, or if
-// deductions don't lead to one answer.
+// Works out the answer from the borders alone. Returns none if a yard is in pieces or too small, or
+// if deductions don't lead to one answer.
 pub fn Puzzle.of(board: Board) -> Puzzle? {
   claim if result is some(puzzle) { puzzle.board == board }
 
   for yard in 0..board.side {
-    if not board.is_in_one_piece(yard) { return none }
+    if not board.has_fair_yard(yard) { return none }
   }
 
   // Every answer lies among the open cells. So if they're an answer themselves, it's the only one.

@@ -14,3 +14,9 @@ test "a board with a yard in pieces isn't, though it has one answer" {
   expect samples.all_answers(board).size == 1
   expect Puzzle.of(board) is none
 }
+
+test "a board with a yard of one cell isn't, though deductions solve it" {
+  board = drawn("BABB BBBB CCDB CDDD")
+  expect solver.solve(board, :hard).open == dogs_in([1, 3, 0, 2])
+  expect Puzzle.of(board) is none
+}
