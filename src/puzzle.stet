@@ -1,7 +1,8 @@
 // A finished puzzle. Only a Puzzle can be printed, so its claims hold of all that the command
 // writes.
 import ./board { Board, Cell, is_answer, is_fair_yard }
-import ./solver { Grade, Step, spares }
+import ./key { is_left, places }
+import ./solver { Grade, Step, grade_of, spares }
 
 pub type Puzzle {
   pub readonly board: Board,
@@ -18,6 +19,14 @@ pub type Puzzle {
   claim every yard in 0..@board.side { is_fair_yard(@board, yard) }
   // The key never crosses off a dog.
   claim spares(@steps, @dogs)
+  // It crosses off every other cell, and places every dog.
+  claim every cell: Cell { is_left(@board, @steps, cell) == @dogs.has(cell) }
+  claim every dog in @dogs {
+    any step in @steps { places(step, dog) }
+  }
+  // The grade is that of the hardest step.
+  claim every step in @steps { grade_of(step.deduction).rank <= @grade.rank }
+  claim any step in @steps { grade_of(step.deduction) == @grade }
 
 // Works out the answer from the borders alone. Returns none if a yard is in pieces or too small, or
 // if deductions don't lead to one answer.

@@ -2,6 +2,7 @@
 // sees only the yards, and never the hidden dogs.
 import ./board { Board, Cell, Index, Kind, Unit, is_answer }
 import ./deduction { Confinement, Deduction, Group, is_open_answer }
+import ./key { is_left, places }
 
 // A person can't be expected to spot a confinement of more units than this.
 const max_group = 4
@@ -27,6 +28,9 @@ pub data Working { steps: List<Step>, open: List<Cell> }
 
 // Returns the grade of the hardest step.
 pub fn Working.grade(self) -> Grade {
+  claim every step in @steps { grade_of(step.deduction).rank <= result.rank }
+  claim @steps.is_empty() or any step in @steps { grade_of(step.deduction) == result }
+
   @steps.map(step => grade_of(step.deduction)).max_by(grade => grade.rank) else :easy
 }
 
@@ -41,10 +45,25 @@ pub fn solve(board: Board, limit: Grade) -> Working {
     if is_answer(board, dogs) { spares(result.steps, dogs) }
   }
 
+  // The open cells are those that no step crossed off.
+  claim every cell: Cell { result.open.has(cell) == is_left(board, result.steps, cell) }
+
+  // If they're an answer, each of its dogs has been placed.
+  claim if is_answer(board, result.open) {
+    every dog in result.open {
+      any step in result.steps { places(step, dog) }
+    }
+  }
+
   var steps = List<Step>(), open = board.cells(), placed = List<Cell>()
   while easiest_deduction(board, open, placed, limit) is some(deduction) {
     invariant every dogs: [Cell] {
       if is_answer(board, dogs) { is_open_answer(board, open, dogs) and spares(steps, dogs) }
+    }
+
+    invariant every cell: Cell { open.has(cell) == is_left(board, steps, cell) }
+    invariant every dog in placed {
+      any step in steps { places(step, dog) }
     }
 
     crossed = deduction.crosses_off(board, open)
@@ -70,11 +89,25 @@ pub spec fn spares(steps: [Step], dogs: [Cell]) -> Bool {
 // A unit whose dog hasn't been placed, and its open cells.
 data Vacancy { unit: Unit, spots: List<Cell> }
 
+spec fn lists_its_spots(board: Board, unsettled: [Cell], vacancy: Vacancy) -> Bool {
+  vacancy.unit.index < board.side
+    and vacancy.spots == unsettled.filter(cell => board.is_in(vacancy.unit, cell))
+}
+
 fn easiest_deduction(board: Board, open: [Cell], placed: [Cell], limit: Grade) -> Deduction? {
+  // A dog that's alone in its row is never overlooked.
+  claim if result is none and is_answer(board, open) {
+    every dog in open { placed.has(dog) }
+  }
+
   unsettled = open.filter(cell => not placed.has(cell))
   vacancies = find_vacancies(board, unsettled)
   if vacancies.first_where(vacancy => vacancy.spots.size == 1) is some(vacancy) {
     return :last_spot(vacancy.unit, vacancy.spots[0])
+  }
+
+  prove every dog in unsettled { not is_answer(board, open) } by {
+    if is_answer(board, open) { alone_in_its_row(board, open, placed, dog) }
   }
 
   if find_confinement(board, vacancies, 1) is some(found) { return :confinement(found) }
@@ -88,15 +121,64 @@ fn easiest_deduction(board: Board, open: [Cell], placed: [Cell], limit: Grade) -
   none
 }
 
+proof fn alone_in_its_row(board: Board, dogs: [Cell], placed: [Cell], dog: Cell) {
+  require is_answer(board, dogs), dogs.has(dog), not placed.has(dog)
+  claim dogs
+      .filter(cell => not placed.has(cell))
+      .filter(cell => board.is_in(Unit { kind: :row, index: dog.row }, cell)).size
+    == 1
+
+  unsettled = dogs.filter(cell => not placed.has(cell))
+  in_row = unsettled.filter(cell => board.is_in(Unit { kind: :row, index: dog.row }, cell))
+  prove dogs.all_distinct(cell => cell.row)
+  prove unsettled.all_distinct(cell => cell.row)
+  prove in_row.all_distinct(cell => cell.row)
+  prove in_row.has(dog)
+  prove if in_row.size > 1 { in_row[0].row == in_row[1].row }
+}
+
 // Returns the yards first, then the rows and then the columns.
 fn find_vacancies(board: Board, unsettled: [Cell]) -> List<Vacancy> {
+  claim every vacancy in result { lists_its_spots(board, unsettled, vacancy) }
+  claim every cell in unsettled {
+    any vacancy in result { vacancy.unit == Unit { kind: :row, index: cell.row } }
+  }
+
   var vacancies = List<Vacancy>()
-  for kind in Kind.all {
+  for done, kind in Kind.all {
+    invariant every vacancy in vacancies { lists_its_spots(board, unsettled, vacancy) }
+    invariant if Kind.all[..done].has(:row) {
+      every cell in unsettled {
+        any vacancy in vacancies { vacancy.unit == Unit { kind: :row, index: cell.row } }
+      }
+    }
+
     var units =
       List.filled_by(board.side, index => Vacancy { unit: Unit { kind, index }, spots: [] })
-    for cell in unsettled { units[board.index_of(kind, cell)].spots.push(cell) }
+    for at, cell in unsettled {
+      invariant units.size == board.side
+      invariant every index, vacancy in units {
+        vacancy.unit == Unit { kind, index } and lists_its_spots(board, unsettled[..at], vacancy)
+      }
+
+      invariant every earlier in unsettled[..at] { board.index_of(kind, earlier) < board.side }
+
+      units[board.index_of(kind, cell)].spots.push(cell)
+    }
+
+    prove every cell in unsettled { units[board.index_of(kind, cell)].spots.has(cell) }
+    spec all_units = units
     units.retain(vacancy => not vacancy.spots.is_empty())
+    prove every cell in unsettled { units.has(all_units[board.index_of(kind, cell)]) }
+    spec before = vacancies
     vacancies.append(units)
+    prove every vacancy in before { vacancies.has(vacancy) }
+    prove every cell in unsettled { vacancies.has(all_units[board.index_of(kind, cell)]) }
+    prove if kind == :row {
+      every cell in unsettled {
+        any vacancy in vacancies { vacancy.unit == Unit { kind: :row, index: cell.row } }
+      }
+    }
   }
 
   vacancies
