@@ -1,7 +1,7 @@
 // A finished puzzle. Only a Puzzle can be printed, so its claims hold of all that the command
 // writes.
 import ./board { Board, Cell, is_answer, is_fair_yard }
-import ./key { is_left, places }
+import ./key { can_be_followed, is_left, places }
 import ./solver { Grade, Step, grade_of, spares }
 
 pub type Puzzle {
@@ -24,6 +24,8 @@ pub type Puzzle {
   claim every dog in @dogs {
     any step in @steps { places(step, dog) }
   }
+  // Each step is true of what the earlier ones left, so there's no need to guess.
+  claim can_be_followed(@board, @steps)
   // The grade is that of the hardest step.
   claim every step in @steps { grade_of(step.deduction).rank <= @grade.rank }
   claim any step in @steps { grade_of(step.deduction) == @grade }

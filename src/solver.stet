@@ -2,7 +2,7 @@
 // sees only the yards, and never the hidden dogs.
 import ./board { Board, Cell, Index, Kind, Unit, is_answer }
 import ./deduction { Confinement, Deduction, Group, is_open_answer }
-import ./key { is_left, places }
+import ./key { can_be_followed, follows, is_left, places }
 
 // A person can't be expected to spot a confinement of more units than this.
 const max_group = 4
@@ -45,6 +45,8 @@ pub fn solve(board: Board, limit: Grade) -> Working {
     if is_answer(board, dogs) { spares(result.steps, dogs) }
   }
 
+  claim can_be_followed(board, result.steps)
+
   // The open cells are those that no step crossed off.
   claim every cell: Cell { result.open.has(cell) == is_left(board, result.steps, cell) }
 
@@ -66,6 +68,9 @@ pub fn solve(board: Board, limit: Grade) -> Working {
       any step in steps { places(step, dog) }
     }
 
+    invariant can_be_followed(board, steps)
+    invariant are_settled(board, open, placed)
+
     crossed = deduction.crosses_off(board, open)
     if deduction is :last_spot(_, spot) {
       placed.push(spot)
@@ -73,6 +78,7 @@ pub fn solve(board: Board, limit: Grade) -> Working {
       panic("a deduction was chosen that gets nowhere")
     }
 
+    prove follows(board, steps, Step { deduction, crossed }) by { cases deduction }
     open.retain(cell => not crossed.has(cell))
     steps.push(Step { deduction, crossed })
   }
@@ -86,6 +92,13 @@ pub spec fn spares(steps: [Step], dogs: [Cell]) -> Bool {
   }
 }
 
+// Whether all that these dogs rule out has been crossed off.
+spec fn are_settled(board: Board, open: [Cell], placed: [Cell]) -> Bool {
+  every dog in placed {
+    every cell in open { not board.clash(cell, dog) }
+  }
+}
+
 // A unit whose dog hasn't been placed, and its open cells.
 data Vacancy { unit: Unit, spots: List<Cell> }
 
@@ -95,6 +108,12 @@ spec fn lists_its_spots(board: Board, unsettled: [Cell], vacancy: Vacancy) -> Bo
 }
 
 fn easiest_deduction(board: Board, open: [Cell], placed: [Cell], limit: Grade) -> Deduction? {
+  claim if result is some(:last_spot(unit, spot)) and are_settled(board, open, placed) {
+    unit.index < board.side
+      and open.filter(cell => board.is_in(unit, cell)) == [spot]
+      and not placed.has(spot)
+  }
+
   // A dog that's alone in its row is never overlooked.
   claim if result is none and is_answer(board, open) {
     every dog in open { placed.has(dog) }
@@ -103,6 +122,20 @@ fn easiest_deduction(board: Board, open: [Cell], placed: [Cell], limit: Grade) -
   unsettled = open.filter(cell => not placed.has(cell))
   vacancies = find_vacancies(board, unsettled)
   if vacancies.first_where(vacancy => vacancy.spots.size == 1) is some(vacancy) {
+    prove vacancy.spots == [vacancy.spots[0]]
+    prove unsettled.has(vacancy.spots[0]) and board.is_in(vacancy.unit, vacancy.spots[0])
+    prove if are_settled(board, open, placed) {
+      every cell in open {
+        if board.is_in(vacancy.unit, cell) { not placed.has(cell) }
+      }
+    }
+
+    prove if are_settled(board, open, placed) {
+      open.filter(cell => board.is_in(vacancy.unit, cell)) == vacancy.spots
+    } by {
+      unit_has_no_placed_dog(board, open, placed, vacancy.unit)
+    }
+
     return :last_spot(vacancy.unit, vacancy.spots[0])
   }
 
@@ -119,6 +152,19 @@ fn easiest_deduction(board: Board, open: [Cell], placed: [Cell], limit: Grade) -
   }
 
   none
+}
+
+proof fn unit_has_no_placed_dog(board: Board, open: [Cell], placed: [Cell], unit: Unit) {
+  require every cell in open {
+    if board.is_in(unit, cell) { not placed.has(cell) }
+  }
+
+  claim open.filter(cell => not placed.has(cell)).filter(cell => board.is_in(unit, cell))
+    == open.filter(cell => board.is_in(unit, cell))
+
+  if open.size > 0 {
+    unit_has_no_placed_dog(board, open[..open.size - 1], placed, unit)
+  }
 }
 
 proof fn alone_in_its_row(board: Board, dogs: [Cell], placed: [Cell], dog: Cell) {
