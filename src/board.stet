@@ -49,9 +49,20 @@ pub fn Board.is_in(self, unit: Unit, cell: Cell) -> Bool {
   @index_of(unit.kind, cell) == unit.index
 }
 
+pub spec fn comes_before(a: Cell, b: Cell) -> Bool {
+  a.row < b.row or (a.row == b.row and a.column < b.column)
+}
+
+pub spec fn are_in_reading_order(cells: [Cell]) -> Bool {
+  every j in 0..cells.size {
+    every i in 0..j { comes_before(cells[i], cells[j]) }
+  }
+}
+
 // Returns the cells in reading order.
 pub fn Board.cells(self) -> List<Cell> {
   claim every cell: Cell { result.has(cell) == @has(cell) }
+  claim are_in_reading_order(result)
 
   var cells = List<Cell>()
   for row in 0..@side {
@@ -60,6 +71,8 @@ pub fn Board.cells(self) -> List<Cell> {
         cells.has(cell)
           == (@has(cell) and (cell.row < row or (cell.row == row and cell.column < column)))
       }
+
+      invariant are_in_reading_order(cells)
 
       cells.push(Cell { row, column })
     }
@@ -274,11 +287,67 @@ pub proof fn same_cells_stay_fair(before: Board, after: Board, yard: Index) {
   prove is_connected(after, yard)
 }
 
+// Whether two boards look alike, apart from how their yards are numbered.
+pub spec fn have_same_borders(one: Board, other: Board) -> Bool {
+  one.side == other.side and every a: Cell {
+    every b: Cell {
+      if one.has(a) and one.has(b) {
+        (one.yard_of(a) == one.yard_of(b)) == (other.yard_of(a) == other.yard_of(b))
+      }
+    }
+  }
+}
+
+// Whether a reader meets each yard only after all those with lower numbers.
+pub spec fn is_in_reading_order(board: Board) -> Bool {
+  every cell: Cell {
+    every lower in 0..board.yard_of(cell) {
+      if board.has(cell) {
+        any earlier: Cell {
+          board.has(earlier) and comes_before(earlier, cell) and board.yard_of(earlier) == lower
+        }
+      }
+    }
+  }
+}
+
+// So the borders decide the numbers, and with them the letters and the colors.
+pub proof fn borders_decide_the_numbers(one: Board, other: Board, cell: Cell) {
+  require is_in_reading_order(one), is_in_reading_order(other), have_same_borders(one, other)
+  require one.has(cell)
+  claim one.yard_of(cell) == other.yard_of(cell)
+  decreases (cell.row, cell.column)
+
+  prove every earlier: Cell {
+    if one.has(earlier) and comes_before(earlier, cell) {
+      one.yard_of(earlier) == other.yard_of(earlier)
+    }
+  } by {
+    borders_decide_the_numbers(one, other, earlier)
+  }
+}
+
 // Returns the same yards, numbered in the order that a reader meets them. The numbers then depend
 // on the borders alone, and can't hint at which row has a yard's dog.
 pub fn Board.in_reading_order(self) -> Board {
+  claim have_same_borders(self, result)
+  claim is_in_reading_order(result)
+
   var renumbered = Board(@side), met = List<Index>()
-  for cell in @cells() {
+  cells = @cells()
+  for at, cell in cells {
+    invariant renumbered.side == @side and met.all_distinct(yard => yard)
+    invariant every done in cells[..at] { met.get(renumbered.yard_of(done)) == @yard_of(done) }
+    invariant every number in 0..met.size {
+      any done in cells[..at] { renumbered.yard_of(done) == number }
+    }
+
+    invariant every j in 0..at {
+      every lower in 0..renumbered.yard_of(cells[j]) {
+        any i in 0..j { renumbered.yard_of(cells[i]) == lower }
+      }
+    }
+
     yard = @yard_of(cell)
     met.push_unique(yard)
     renumbered.set_yard(cell, met.find(yard) else panic("it was just added"))

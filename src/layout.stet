@@ -24,6 +24,8 @@ pub fn Layout.of(board: Board, dogs: [Cell]) -> Layout? {
 
 // Hides dogs at random, and grows a yard around each. There are usually many rival answers.
 pub fn Layout.random(side: Side, edit rng: Rng) -> Layout {
+  claim result.board.side == side
+
   dogs = hide_dogs(side, edit rng)
   Layout.of(grow_yards(side, dogs, edit rng), dogs)
     else panic("each yard grew from its dog and one more cell")

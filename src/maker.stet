@@ -4,7 +4,7 @@
 // right is that Layout keeps the intended answer, and Puzzle accepts only a board that has no
 // other.
 import random { Rng }
-import ./board { Board, Cell, Side }
+import ./board { Board, Cell, Side, is_in_reading_order }
 import ./layout { Layout }
 import ./puzzle { Puzzle }
 import ./rivals
@@ -21,7 +21,10 @@ const nudge_range = 6
 
 // The same arguments always give the same puzzle. Returns none if the search gives up.
 pub fn make(side: Side, grade: Grade, seed: u64) -> Puzzle? {
-  claim if result is some(puzzle) { puzzle.grade == grade }
+  claim if result is some(puzzle) { puzzle.grade == grade and puzzle.board.side == side }
+
+  // The yards' numbers can't hint at where the dogs were hidden.
+  claim if result is some(puzzle) { is_in_reading_order(puzzle.board) }
 
   var rng = random.new(seed)
   for _ in 0..max_layouts {
@@ -35,10 +38,15 @@ pub fn make(side: Side, grade: Grade, seed: u64) -> Puzzle? {
 
 // Trades cells until deductions of this grade solve the board. Returns none if it stops improving.
 fn tighten(take start: Layout, grade: Grade, edit rng: Rng) -> Layout? {
+  // No run of trades changes the intended answer.
+  claim if result is some(end) { end.dogs == (old start).dogs }
+
   side = start.board.side
   var layout = start, open = solver.solve(layout.board, grade).open
   var fewest_open = open.size, tries_since_progress = 0
   while open.size > side {
+    invariant layout.dogs == (old start).dogs
+
     if tries_since_progress == 4 * side * side { return none }
     tries_since_progress += 1
 
@@ -62,6 +70,8 @@ fn tighten(take start: Layout, grade: Grade, edit rng: Rng) -> Layout? {
 // But that cell may be deep in its yard, or be holding the yard together. So half of the trades
 // just move a border nearby, which makes way for later ones.
 fn propose_trade(layout: Layout, open: [Cell], edit rng: Rng) -> Layout? {
+  claim if result is some(traded) { traded.dogs == layout.dogs }
+
   stray = pick_stray(layout, open, edit rng)
   if rng.chance(0.5) {
     var rival =
@@ -97,6 +107,8 @@ fn roughly_nearest_first(board: Board, center: Cell, edit rng: Rng) -> List<Cell
 
 // Hands the first of these cells that can be traded to one of the yards beside it.
 fn trade_first_of(layout: Layout, cells: [Cell], edit rng: Rng) -> Layout? {
+  claim if result is some(traded) { traded.dogs == layout.dogs }
+
   for cell in cells {
     var neighbors = layout.board.neighbors(cell)
     rng.shuffle(edit neighbors)
