@@ -1,3 +1,4 @@
+import ./model
 import ./samples { all_answers, drawn }
 
 type SmallSide = Int where 5 <= it <= 7
@@ -8,6 +9,7 @@ fn expect_fair(side: Side, grade: Grade, seed: u64) {
   expect all_answers(puzzle.board) == [puzzle.dogs]
   expect puzzle.board == puzzle.board.in_reading_order()
   for yard in 0..side { expect puzzle.board.cells_of(yard).size >= 2 }
+  expect model.hardest_move_needed(puzzle.board)?.grade == grade
   for limit in Grade.all {
     expect (solver.solve(puzzle.board, limit).open == puzzle.dogs) == (limit.rank >= grade.rank)
   }
