@@ -10,6 +10,7 @@ const page_width = 680
 const margin = 60
 const grid_width = page_width - 2 * margin
 const grid_top = 190
+const prose_size = 14
 const line_height = 19
 
 // SVG doesn't wrap text, and the reader's font is unknown, so this leaves some room to spare.
@@ -49,7 +50,7 @@ pub fn key_page(puzzle: Puzzle, caption: Str) -> Text {
     <text x="{center}" y="128">Each number is the step that crosses off that square, or places its dog.</text>
     </g>
     {fitted(puzzle.board, grid)}
-    <g font-size="14">
+    <g font-size="{prose_size}">
     {prose}</g>
     """)
 }

@@ -1,9 +1,11 @@
 import random
-import ./board { Cell, Side }
+import ./board { Cell, Side, Unit }
+import ./deduction { Confinement, Group }
 import ./layout { Layout }
 import ./maker
 import ./samples { drawn }
-import ./solver { Grade }
+import ./sheet { Area, Sheet }
+import ./solver { Grade, Step }
 
 // Rebuilds the yards from the heavy lines alone, as someone with a photocopy would.
 fn read_photocopy(svg: Str, side: Side) -> Board {
@@ -82,4 +84,132 @@ test "the key shows each dog, the step that settles each cell, and every sentenc
 test "the only dogs on the puzzle page are the two beside its title" {
   puzzle = maker.make(8, :medium, 3) else panic("the search gave up")
   expect puzzle_page(puzzle.board, "").count("<ellipse") == 2
+}
+
+fn square_of(sheet: Sheet, board: Board, cell: Cell) -> Area {
+  sheet.squares[cell.row * board.side + cell.column]
+}
+
+fn grid_of(sheet: Sheet) -> Area {
+  last = sheet.squares[sheet.squares.size - 1]
+  Area { ..sheet.squares[0], right: last.right, bottom: last.bottom }
+}
+
+// Each row has its number just to its left, and each column has its number just above it.
+fn expect_numbered(sheet: Sheet, board: Board) {
+  expect sheet.squares.size == board.side * board.side
+  for cell in board.cells() {
+    square = square_of(sheet, board, cell)
+    beside = Area { ..square, left: 0.0, right: grid_of(sheet).left }
+    above = Area { ..square, top: grid_of(sheet).top - 40.0, bottom: grid_of(sheet).top }
+    expect sheet.words_in(beside) == ["{cell.row + 1}"]
+    expect sheet.words_in(above) == ["{cell.column + 1}"]
+  }
+}
+
+// A yard's letter is in the first of its cells that a reader meets.
+fn letters_for(board: Board, cell: Cell) -> List<Text> {
+  yard = board.yard_of(cell)
+  if board.cells_of(yard)[0] == cell { ["{Char('A' + u8(yard))}"] } else { [] }
+}
+
+// Also checks that no words run into others, or into the grid's lines.
+fn expect_on_the_paper(sheet: Sheet) {
+  printable = Area {
+    left: 10.0,
+    top: 10.0,
+    right: sheet.paper.right - 10.0,
+    bottom: sheet.paper.bottom - 10.0,
+  }
+
+  expect sheet.squares.all(square => printable.holds(square))
+  for at, label in sheet.labels {
+    expect printable.holds(label.area)
+    expect sheet.labels[..at].first_where(other => other.area.overlaps(label.area)) is none
+    if grid_of(sheet).overlaps(label.area) {
+      expect sheet.squares.any(square => square.holds(label.area))
+    }
+  }
+}
+
+const longest_caption = "26 by 26, medium, no. 18446744073709551615"
+
+test "at every size, the puzzle page has its numbers, letters and caption, and fits the paper" {
+  var rng = random.new(1)
+  board = Layout.random(each(4..=26), edit rng).board.in_reading_order()
+  sheet = Sheet.read(puzzle_page(board, longest_caption))
+  expect_numbered(sheet, board)
+  expect_on_the_paper(sheet)
+  for cell in board.cells() {
+    expect sheet.words_in(square_of(sheet, board, cell)) == letters_for(board, cell)
+  }
+
+  words = sheet.words_in(sheet.paper)
+  expect words.has(longest_caption) and words.any(line => line.starts_with("Place {board.side} "))
+}
+
+fn expect_readable_key(puzzle: Puzzle) {
+  board = puzzle.board
+  sheet = Sheet.read(key_page(puzzle, longest_caption))
+  expect_numbered(sheet, board)
+  expect_on_the_paper(sheet)
+  expect sheet.words_in(sheet.paper).has("The key to {longest_caption}")
+  expect sheet.words_in(sheet.paper).any(line => line.starts_with("Grade: {puzzle.grade.name}."))
+
+  for at, step in puzzle.steps {
+    var settled = copy step.crossed
+    if step.deduction is :last_spot(_, dog) {
+      settled.push(dog)
+      badge = sheet.badges.first_where(badge => square_of(sheet, board, dog).holds(badge))
+        else panic("the dog has no badge")
+      expect sheet.labels
+          .filter(label => badge.holds(label.area))
+          .map(label => "{label.words} in {label.color}")
+        == ["{at + 1} in #fff"]
+    }
+
+    for cell in settled {
+      expect sheet.words_in(square_of(sheet, board, cell))
+        == letters_for(board, cell) + ["{at + 1}"]
+    }
+  }
+}
+
+type KeySide = Int where 5 <= it <= 8
+
+test "the key page has its numbers, letters and badges, and fits the paper" (
+  side: KeySide,
+  grade: Grade,
+  seed: u64,
+) {
+  set_time_limit(120s)
+  expect_readable_key(maker.make(side, grade, seed) else panic("the search gave up"))
+}
+
+test "so do the keys of the smallest and the largest grids" {
+  board = drawn(each("AABB CABB CCBB CDDB", samples.largest_puzzle))
+  expect_readable_key(Puzzle.of(board) else panic("it has one answer"))
+}
+
+test "the longest sentences are wrapped to fit the paper" {
+  board = drawn(samples.largest_puzzle)
+  widest = Group { kind: :yard, indexes: [12, 13, 15, 22] }
+  step = each(
+    Step {
+      deduction: :crowding(Unit { kind: :yard, index: 22 }),
+      crossed: copy board.cells().last_items(40),
+    },
+    Step {
+      deduction: :confinement(Confinement {
+        inner: widest,
+        outer: Group { kind: :column, indexes: [22, 23, 24, 25] },
+      }),
+      crossed: [],
+    },
+  )
+  var prose = List<Html>(), y = 40
+  add_paragraph(edit prose, edit y, margin + 30, wording.explain(board, step))
+  sheet = Sheet.read(page(y + 100, "", "<g font-size=\"{prose_size}\">\n{prose}</g>"))
+  expect prose.size > 1
+  expect sheet.labels.first_where(label => label.area.right > sheet.paper.right - 10.0) is none
 }

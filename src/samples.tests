@@ -39,3 +39,16 @@ pub fn all_answers(board: Board) -> List<List<Cell>> {
 
   partial
 }
+
+// A hard puzzle of the largest size, which would take too long to search for in a test.
+pub const largest_puzzle = """
+  AAAAAABBBBCCCCCDDDDDDDDDDD AAEABBBFBBCCCDDDCDCCDDDGGH EEEAABBFFFCDCCDCCCCDDDGGHH
+  IIEEBBBFBFFDCCCCDDCDDDDGGJ IIEEEBBBBFDDCDCDDDCDDDGGGJ IIEEBBBKBFFDDDDDDCCDDDDGGG
+  IIIEEBKKBKFFDDDDDCCCDDGGGG IEEEKKKBBKKFFFDDDDDCDDDDGG IIIEKKKKBKKKKKDLDLDDDDDDGG
+  IEEEIIKKKKKKKKDLLLDDMNNGGG IIEEEIKIKKKKLLLLLLMDMNNNNG IIOOIIIIPKPKKKKKKLMMMMMNMG
+  IIOIIPPPPPPPQQQQKLLLMMNNMM IIRIPPPPQQPPQQKKKKLLLMMNMM IIRIPPPPPQQPPQKQKKLQLLMMMM
+  IIIIPPPPPQQPPQKQKKKQMMMMMM SIIIISPPPPQPPQQQQQQQMMMMMM SIISSSPQQPQQPQQQTQTMMUMMMM
+  SISSSSSQQPPQPQQTTTTTUUMMMM SIISQQQQPPPQPQQQQQQTQUMMVV SIISSSSQQQQQPQQQQQQQQUMMVV
+  SSSSQQQQQQQQQQQQQQQUUUUVVV WSSSSSQSXQYYZZZQQZZZZVVVVV WSSSSSSSXQSSZZZQQZZZZZVVVV
+  WWWWSSSSSQQSSSZZZZZVVVVVVV SSSSSSSSSSSSSSZVVVVVVVVVVV
+  """
