@@ -1,5 +1,5 @@
 // These tests run the real main on a simulated machine.
-import server/scenarios { CommandResult, read_file, run_command, write_file }
+import server/scenarios { CommandResult, check_concurrent, read_file, run_command, write_file }
 
 fn with_tool(scene: fn()) {
   scenarios.run(main, autostart: false, files: [("taken", "")], scene)
@@ -67,4 +67,44 @@ test "a puzzle isn't saved if its key can't be" with scenarios {
     expect run_command("out --size 4 --grade easy --seed 1").exit_code == 1
     expect read_file("out/dogs-4x4-easy-1-puzzle.svg") is none
   })
+}
+
+const small_request = "out --size 4 --grade easy --seed 1"
+
+// Returns what's saved for `small_request`: the two keys, and then the puzzle.
+fn saved_files() -> List<Text?> {
+  ["key.txt", "key.svg", "puzzle.svg"].map(ending => read_file("out/dogs-4x4-easy-1-{ending}"))
+}
+
+fn whole_files() -> List<Text?> {
+  puzzle = maker.make(4, :easy, 1) else panic("the search gave up")
+  caption = "4 by 4, easy, no. 1"
+  [
+    wording.key_text(puzzle, 1),
+    pages.key_page(puzzle, caption),
+    pages.puzzle_page(puzzle.board, caption),
+  ]
+}
+
+test "after a kill, a power cut or a disk fault, a puzzle is never there without its keys"
+    with scenarios {
+  whole = whole_files()
+  with_tool(() => {
+    result = simulate(() => run_command(small_request))
+    saved = saved_files()
+    for at, file in saved { expect file is none or file == whole[at] }
+    if result.exit_code == 0 or saved[2] is not none { expect saved == whole }
+  })
+}
+
+test "running the same options again replaces that puzzle's files" with scenarios {
+  with_tool(() => {
+    write_file("out/dogs-4x4-easy-1-{each("key.txt", "key.svg", "puzzle.svg")}", "scribbles")
+    expect run_command(small_request).exit_code == 0
+    expect saved_files() == whole_files()
+  })
+}
+
+test "two runs can share a folder" with scenarios {
+  with_tool(() => check_concurrent(small_request, "out --size 4 --grade easy --seed {each(1, 2)}"))
 }
