@@ -93,7 +93,10 @@ fn Reader.follow(edit self, sentence: Str) {
 type TestSide = Int where 5 <= it <= 8
 
 fn expect_followable(side: Int, grade: Grade, seed: u64) {
-  puzzle = maker.make(side, grade, seed) else panic("the search gave up")
+  expect_key_followable(maker.make(side, grade, seed) else panic("the search gave up"))
+}
+
+fn expect_key_followable(puzzle: Puzzle) {
   var reader = Reader { board: puzzle.board, open: puzzle.board.cells() }
   for step in puzzle.steps {
     before = reader.open
@@ -114,3 +117,32 @@ test "each sentence is true, and they lead to the answer" (
 }
 
 test "a key with rows and columns past 9 can be followed" { expect_followable(11, :hard, 1) }
+
+test "the text key's numbers line up with the largest grid, and its brackets are on the dogs" {
+  puzzle = Puzzle.of(drawn(samples.largest_puzzle)) else panic("it has one answer")
+  text = answer_grid(puzzle)
+  lines = text.lines().map(line => line.pad_end(81))
+  expect lines.size == 27
+  for cell in puzzle.board.cells() {
+    line = lines[cell.row + 1]
+    middle = 4 + 3 * cell.column
+    expect line[..2].trim() == "{cell.row + 1}"
+    expect lines[0][middle - 1..middle + 1].trim() == "{cell.column + 1}"
+    expect Int(line[middle] - 'A') == puzzle.board.yard_of(cell)
+    expect (line[middle - 1] == '[') == puzzle.dogs.has(cell)
+  }
+}
+
+test "the key of the largest grid can be followed" {
+  expect_key_followable(Puzzle.of(drawn(samples.largest_puzzle)) else panic("it has one answer"))
+}
+
+test "a key that speaks of three or four yards can be followed" {
+  board = drawn(
+    each(
+      "AAABCC ABABBC ABBBBB AABDDE FBBDEE FFDDDE",
+      "AAAABBBBC DDADBEEEC DDDDDDECC DDFDDDECC FFFFDEECC FFDDDCCCC FFFDGCHCC FGGGGIHHH FFFFIIIHH",
+    )
+  )
+  expect_key_followable(Puzzle.of(board) else panic("it has one answer"))
+}
