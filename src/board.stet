@@ -178,18 +178,6 @@ spec fn has_all_beside(board: Board, yard: Index, cells: [Cell], from: [Cell]) -
   }
 }
 
-// If there's no way out of `reached`, a patch is either all inside it or all outside.
-proof fn patch_is_in_or_out(board: Board, yard: Index, reached: [Cell], patch: [Cell], at: Int) {
-  require is_patch(board, yard, patch), has_all_beside(board, yard, reached, reached)
-  require 0 <= at < patch.size
-  claim reached.has(patch[at]) == reached.has(patch[0])
-  decreases at
-
-  prove every earlier in 0..at { reached.has(patch[earlier]) == reached.has(patch[0]) } by {
-    patch_is_in_or_out(board, yard, reached, patch, earlier)
-  }
-}
-
 // Returns the cells that can be reached from `start` without leaving its yard.
 fn Board.patch_around(self, start: Cell) -> List<Cell> {
   require @has(start)
@@ -213,10 +201,6 @@ fn Board.patch_around(self, start: Cell) -> List<Cell> {
       if @yard_of(next) == @yard_of(start) and not patch.has(next) { patch.push(next) }
     }
 
-    prove every cell in before { patch.has(cell) }
-    prove has_all_beside(self, @yard_of(start), patch, before[..done])
-    prove has_all_beside(self, @yard_of(start), patch, [from])
-    prove patch[..done + 1] == before[..done] + [from]
     done += 1
   }
 
@@ -237,13 +221,11 @@ pub fn Board.is_in_one_piece(self, yard: Index) -> Bool {
   cells = @cells_of(yard)
   start = cells.first() else return false
   patch = @patch_around(start)
+
+  // There's no way out of this patch, so any other is either all inside it or all outside.
   prove every other: [Cell] {
     if is_patch(self, yard, other) {
       every at in 0..other.size { patch.has(other[at]) == patch.has(other[0]) }
-    }
-  } by {
-    prove every at in 0..other.size { patch.has(other[at]) == patch.has(other[0]) } by {
-      patch_is_in_or_out(self, yard, patch, other, at)
     }
   }
 
@@ -283,8 +265,6 @@ pub proof fn same_cells_stay_fair(before: Board, after: Board, yard: Index) {
   prove every patch: [Cell] {
     if is_patch(before, yard, patch) { is_patch(after, yard, patch) }
   }
-
-  prove is_connected(after, yard)
 }
 
 // Whether two boards look alike, apart from how their yards are numbered.

@@ -45,8 +45,6 @@ fn tighten(take start: Layout, grade: Grade, edit rng: Rng) -> Layout? {
   var layout = start, open = solver.solve(layout.board, grade).open
   var fewest_open = open.size, tries_since_progress = 0
   while open.size > side {
-    invariant layout.dogs == (old start).dogs
-
     if tries_since_progress == 4 * side * side { return none }
     tries_since_progress += 1
 

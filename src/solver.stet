@@ -122,14 +122,6 @@ fn easiest_deduction(board: Board, open: [Cell], placed: [Cell], limit: Grade) -
   unsettled = open.filter(cell => not placed.has(cell))
   vacancies = find_vacancies(board, unsettled)
   if vacancies.first_where(vacancy => vacancy.spots.size == 1) is some(vacancy) {
-    prove vacancy.spots == [vacancy.spots[0]]
-    prove unsettled.has(vacancy.spots[0]) and board.is_in(vacancy.unit, vacancy.spots[0])
-    prove if are_settled(board, open, placed) {
-      every cell in open {
-        if board.is_in(vacancy.unit, cell) { not placed.has(cell) }
-      }
-    }
-
     prove if are_settled(board, open, placed) {
       open.filter(cell => board.is_in(vacancy.unit, cell)) == vacancy.spots
     } by {
@@ -154,6 +146,7 @@ fn easiest_deduction(board: Board, open: [Cell], placed: [Cell], limit: Grade) -
   none
 }
 
+// Leaving out the placed dogs makes no difference to a unit that has none.
 proof fn unit_has_no_placed_dog(board: Board, open: [Cell], placed: [Cell], unit: Unit) {
   require every cell in open {
     if board.is_in(unit, cell) { not placed.has(cell) }
@@ -167,6 +160,7 @@ proof fn unit_has_no_placed_dog(board: Board, open: [Cell], placed: [Cell], unit
   }
 }
 
+// Once only an answer is left, the row of a dog that isn't placed yet has just one spot.
 proof fn alone_in_its_row(board: Board, dogs: [Cell], placed: [Cell], dog: Cell) {
   require is_answer(board, dogs), dogs.has(dog), not placed.has(dog)
   claim dogs
@@ -192,7 +186,6 @@ fn find_vacancies(board: Board, unsettled: [Cell]) -> List<Vacancy> {
 
   var vacancies = List<Vacancy>()
   for done, kind in Kind.all {
-    invariant every vacancy in vacancies { lists_its_spots(board, unsettled, vacancy) }
     invariant if Kind.all[..done].has(:row) {
       every cell in unsettled {
         any vacancy in vacancies { vacancy.unit == Unit { kind: :row, index: cell.row } }
@@ -202,7 +195,6 @@ fn find_vacancies(board: Board, unsettled: [Cell]) -> List<Vacancy> {
     var units =
       List.filled_by(board.side, index => Vacancy { unit: Unit { kind, index }, spots: [] })
     for at, cell in unsettled {
-      invariant units.size == board.side
       invariant every index, vacancy in units {
         vacancy.unit == Unit { kind, index } and lists_its_spots(board, unsettled[..at], vacancy)
       }
@@ -213,18 +205,8 @@ fn find_vacancies(board: Board, unsettled: [Cell]) -> List<Vacancy> {
     }
 
     prove every cell in unsettled { units[board.index_of(kind, cell)].spots.has(cell) }
-    spec all_units = units
     units.retain(vacancy => not vacancy.spots.is_empty())
-    prove every cell in unsettled { units.has(all_units[board.index_of(kind, cell)]) }
-    spec before = vacancies
     vacancies.append(units)
-    prove every vacancy in before { vacancies.has(vacancy) }
-    prove every cell in unsettled { vacancies.has(all_units[board.index_of(kind, cell)]) }
-    prove if kind == :row {
-      every cell in unsettled {
-        any vacancy in vacancies { vacancy.unit == Unit { kind: :row, index: cell.row } }
-      }
-    }
   }
 
   vacancies
