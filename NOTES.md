@@ -16,6 +16,8 @@
 6. I can follow the key from an empty grid to the answer without guessing, and no step crosses off
    a square where a dog belongs.
 7. Nothing on the puzzle page but the borders tells me where a dog is.
+8. A size, grade and number always give the same puzzle, so I can make its key a month later. A
+   change to the search, or to the order of the solver's deductions, can break this.
 
 ## Other rules
 - Every yard has at least two squares, since a yard of one gives its dog away.

@@ -28,17 +28,32 @@ minute, and is best printed as a poster.
 It exits with 2 for a wrong option, and with 1 if it can't save a file or its search gives up.
 
 ## How sure it is
+The proofs are about the puzzle that the command holds in memory. They stop short of the words and
+pictures that are made from it, and don't say that the search will find one.
+
 **Proved**
-- A puzzle has no second answer, and no step of its key crosses off a square where a dog belongs.
-- Trading a square never spoils the hidden answer.
+- A puzzle has the size and the grade that you asked for, and no second answer.
+- Its key places every dog and crosses off every other square. No step crosses off a dog.
+- The grade is that of the key's hardest step. Which kind of step has which grade is only tested.
+- Trading squares never spoils or changes the hidden answer.
+- The yards are numbered in reading order, so the borders alone decide their numbers. Turning those
+  into letters and colors is only tested.
 - The list of heavy lines has one between two neighboring squares just when their yards differ.
 
-**Checked on every puzzle before it's saved,** by checks that are proved not to pass a bad board
+**Checked on every run,** by checks that are proved not to pass a bad board or step, and can't be
+skipped without breaking a proof
 - The answer has exactly one dog in each row, column and yard, and no two touch.
-- Every yard is in one piece.
+- Every yard is in one piece and has at least two squares. That's checked once the yards are grown
+  and again on the finished puzzle, and a trade that would break it is refused.
+- Each step of the key is true of the squares that the earlier steps left, so it needs no guess.
 
 **Only tested**
-- That the search finds a puzzle, and that an easier grade's deductions wouldn't solve it.
-- That the key's sentences are true, and lead to the answer. A test reads and follows them.
-- That the pictures show the right things. A test rebuilds the yards from the heavy lines alone.
-- That the yards' letters and colors don't hint at the answer.
+- That the search finds a puzzle, and that no 4 by 4 puzzle is hard. A test tries every such board.
+- That a number keeps its puzzle. Tests remember nearly 200 puzzles, of sizes 4 to 12, 15 and 26.
+- That the key takes the easiest deduction, and that an easier grade's wouldn't solve the puzzle.
+  Tests compare it with a slow solver that tries every deduction, mostly on sizes up to 9.
+- That the key's sentences say what its steps do. A test reads and follows them.
+- That the pictures show the right things. Tests rebuild the yards from the heavy lines alone, and
+  find each row and column number, yard letter, step number and badge.
+- That the grid and the words fit on the page without overlapping, in Helvetica or Arial.
+- That a puzzle is never saved without its keys, even after a power cut or a disk fault.
