@@ -49,7 +49,7 @@ skipped without breaking a proof
 
 **Only tested**
 - That the search finds a puzzle, and that no 4 by 4 puzzle is hard. A test tries every such board.
-- That a number keeps its puzzle. Tests remember nearly 200 puzzles, of sizes 4 to 12, 15 and 26.
+- That a number keeps its puzzle. Tests remember about 200 puzzles, of sizes 4 to 12, 15 and 26.
 - That the key takes the easiest deduction, and that an easier grade's wouldn't solve the puzzle.
   Tests compare it with a slow solver that tries every deduction, mostly on sizes up to 9.
 - That the key's sentences say what its steps do. A test reads and follows them.
