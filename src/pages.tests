@@ -213,3 +213,9 @@ test "the longest sentences are wrapped to fit the paper" {
   expect prose.size > 1
   expect sheet.labels.first_where(label => label.area.right > sheet.paper.right - 10.0) is none
 }
+
+test "no word of the key is cut off where there's no Helvetica or Arial" {
+  puzzle = maker.make(8, :medium, 5) else panic("the search gave up")
+  sheet = Sheet.read(key_page(puzzle, ""), :dejavu)
+  expect sheet.labels.first_where(label => not sheet.paper.holds(label.area))?.words is none
+}

@@ -25,8 +25,13 @@ pub fn Sheet.words_in(self, area: Area) -> List<Text> {
   @labels.filter(label => area.holds(label.area)).map(label => label.words)
 }
 
+// Arial and Liberation Sans have Helvetica's widths. Without any of those, a viewer falls back on
+// its own sans-serif. On Linux that's often DejaVu Sans, which is one of the widest.
+pub type Font = helvetica | dejavu
+
 // What a tag inherits from the groups around it.
 data Style {
+  font: Font,
   x: F64 = 0.0,
   y: F64 = 0.0,
   scale: F64 = 1.0,
@@ -36,15 +41,15 @@ data Style {
   fill: Text = "#000",
 }
 
-pub fn Sheet.read(svg: Str) -> Sheet {
+pub fn Sheet.read(svg: Str, font: Font = :helvetica) -> Sheet {
   source = svg.replace("</g><", "</g>\n<")
   tags = source.lines()
   width = number_in(tags[0], "width")
   height = number_in(tags[0], "height")
   expect attribute(tags[0], "viewBox") == "0 0 {width} {height}"
 
-  var sheet = Sheet { paper: Style {}.area(0.0, 0.0, width, height) }
-  var groups: List<Style> = [Style {}]
+  var sheet = Sheet { paper: Style { font }.area(0.0, 0.0, width, height) }
+  var groups: List<Style> = [Style { font }]
   for tag in tags {
     style = groups[groups.size - 1].applied(tag)
     if tag.starts_with("<g ") {
@@ -95,7 +100,8 @@ fn Style.area(self, x: F64, y: F64, width: F64, height: F64) -> Area {
 fn Style.label(self, tag: Str) -> Label {
   (_, some(source)) = tag.trim_suffix("</text>").cut('>') else panic("no words in {tag}")
   words = source.replace("&#39;", "'")
-  width = @font_size * F64(words.bytes.sum(letter => letter_width(letter, @is_bold))) / 1000.0
+  thousandths = words.bytes.sum(letter => letter_width(letter, @font, @is_bold))
+  width = @font_size * F64(thousandths) / 1000.0
   left = number_in(tag, "x") - match @anchor {
     "middle" => width / 2.0
     "end" => width
@@ -107,8 +113,8 @@ fn Style.label(self, tag: Str) -> Label {
   Label { words, area: @area(left, top, width, 0.95 * @font_size), color: @fill }
 }
 
-// Helvetica's and Arial's widths, in thousandths of the font's size.
-const regular_widths: List<(Int, Text)> = [
+// These are the letters' widths, in thousandths of the font's size.
+const helvetica_widths: List<(Int, Text)> = [
   (191, "'"),
   (222, "ijl"),
   (278, " ,.:Ift"),
@@ -123,7 +129,7 @@ const regular_widths: List<(Int, Text)> = [
   (944, "W"),
 ]
 
-const bold_widths: List<(Int, Text)> = [
+const helvetica_bold_widths: List<(Int, Text)> = [
   (238, "'"),
   (278, " ,.Iijl"),
   (333, ":ft"),
@@ -139,8 +145,64 @@ const bold_widths: List<(Int, Text)> = [
   (944, "W"),
 ]
 
-fn letter_width(letter: u8, is_bold: Bool) -> Int {
-  widths = if is_bold { bold_widths } else { regular_widths }
+// DejaVu's are rounded up to a multiple of 20.
+const dejavu_widths: List<(Int, Text)> = [
+  (280, "'ijl"),
+  (300, "IJ"),
+  (320, " ,."),
+  (340, ":"),
+  (360, "f"),
+  (400, "t"),
+  (420, "r"),
+  (540, "sz"),
+  (560, "Lc"),
+  (580, "Fk"),
+  (600, "vxy"),
+  (620, "PTYaeo"),
+  (640, "0123456789ESbdghnpqu"),
+  (660, "K"),
+  (700, "ABCRVXZ"),
+  (740, "U"),
+  (760, "HN"),
+  (780, "DG"),
+  (800, "OQ"),
+  (820, "w"),
+  (880, "M"),
+  (980, "m"),
+  (1000, "W"),
+]
+
+const dejavu_bold_widths: List<(Int, Text)> = [
+  (320, "'"),
+  (360, " ijl"),
+  (380, ",.IJ"),
+  (400, ":"),
+  (440, "f"),
+  (480, "t"),
+  (500, "r"),
+  (600, "csz"),
+  (640, "L"),
+  (660, "vxy"),
+  (680, "aek"),
+  (700, "0123456789EFTo"),
+  (720, "Sbdghnpqu"),
+  (740, "CPYZ"),
+  (780, "ABKRVX"),
+  (820, "U"),
+  (840, "DGHN"),
+  (860, "OQ"),
+  (940, "w"),
+  (1000, "M"),
+  (1060, "m"),
+  (1120, "W"),
+]
+
+fn letter_width(letter: u8, font: Font, is_bold: Bool) -> Int {
+  widths = match font {
+    :helvetica => if is_bold { helvetica_bold_widths } else { helvetica_widths }
+    :dejavu => if is_bold { dejavu_bold_widths } else { dejavu_widths }
+  }
+
   widths.first_where(((_, letters)) => letters.bytes.has(letter))?.0 else 1000
 }
 
