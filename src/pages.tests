@@ -1,10 +1,10 @@
 import random
-import ./board { Cell, Side, Unit }
-import ./deduction { Confinement, Group }
+import ./board { Cell, Index, Kind, Side, Unit }
+import ./deduction { Confinement, Deduction, Group }
 import ./layout { Layout }
 import ./maker
 import ./samples { drawn }
-import ./sheet { Area, Sheet }
+import ./sheet { Area, Font, Sheet }
 import ./solver { Grade, Step }
 
 // Rebuilds the yards from the heavy lines alone, as someone with a photocopy would.
@@ -113,7 +113,7 @@ fn letters_for(board: Board, cell: Cell) -> List<Text> {
   if board.cells_of(yard)[0] == cell { ["{Char('A' + u8(yard))}"] } else { [] }
 }
 
-// Also checks that no words run into others, or into the grid's lines.
+// Also checks that no words run into others, into the grid's lines or into the title's dogs.
 fn expect_on_the_paper(sheet: Sheet) {
   printable = Area {
     left: 10.0,
@@ -128,6 +128,8 @@ fn expect_on_the_paper(sheet: Sheet) {
     expect sheet.labels[..at].first_where(other => other.area.overlaps(label.area)) is none
     if grid_of(sheet).overlaps(label.area) {
       expect sheet.squares.any(square => square.holds(label.area))
+    } else {
+      expect not sheet.dogs.any(dog => dog.overlaps(label.area))
     }
   }
 }
@@ -137,7 +139,7 @@ const longest_caption = "26 by 26, medium, no. 18446744073709551615"
 test "at every size, the puzzle page has its numbers, letters and caption, and fits the paper" {
   var rng = random.new(1)
   board = Layout.random(each(4..=26), edit rng).board.in_reading_order()
-  sheet = Sheet.read(puzzle_page(board, longest_caption))
+  sheet = Sheet.read(puzzle_page(board, longest_caption), each(Font.all))
   expect_numbered(sheet, board)
   expect_on_the_paper(sheet)
   for cell in board.cells() {
@@ -148,9 +150,9 @@ test "at every size, the puzzle page has its numbers, letters and caption, and f
   expect words.has(longest_caption) and words.any(line => line.starts_with("Place {board.side} "))
 }
 
-fn expect_readable_key(puzzle: Puzzle) {
+fn expect_readable_key(puzzle: Puzzle, font: Font) {
   board = puzzle.board
-  sheet = Sheet.read(key_page(puzzle, longest_caption))
+  sheet = Sheet.read(key_page(puzzle, longest_caption), font)
   expect_numbered(sheet, board)
   expect_on_the_paper(sheet)
   expect sheet.words_in(sheet.paper).has("The key to {longest_caption}")
@@ -183,12 +185,27 @@ test "the key page has its numbers, letters and badges, and fits the paper" (
   seed: u64,
 ) {
   set_time_limit(120s)
-  expect_readable_key(maker.make(side, grade, seed) else panic("the search gave up"))
+  puzzle = maker.make(side, grade, seed) else panic("the search gave up")
+  for font in Font.all { expect_readable_key(puzzle, font) }
 }
 
 test "so do the keys of the smallest and the largest grids" {
   board = drawn(each("AABB CABB CCBB CDDB", samples.largest_puzzle))
-  expect_readable_key(Puzzle.of(board) else panic("it has one answer"))
+  expect_readable_key(Puzzle.of(board) else panic("it has one answer"), each(Font.all))
+}
+
+fn lines_of(board: Board, step: Step) -> List<Html> {
+  var prose = List<Html>(), y = 40
+  add_paragraph(edit prose, edit y, margin + 30, wording.explain(board, step))
+  prose
+}
+
+fn expect_within_the_edge(prose: List<Html>) {
+  svg = page(1000, "", "<g font-size=\"{prose_size}\">\n{prose}</g>")
+  for font in Font.all {
+    sheet = Sheet.read(svg, font)
+    expect sheet.labels.first_where(label => label.area.right > sheet.paper.right - 10.0) is none
+  }
 }
 
 test "the longest sentences are wrapped to fit the paper" {
@@ -207,11 +224,28 @@ test "the longest sentences are wrapped to fit the paper" {
       crossed: [],
     },
   )
-  var prose = List<Html>(), y = 40
-  add_paragraph(edit prose, edit y, margin + 30, wording.explain(board, step))
-  sheet = Sheet.read(page(y + 100, "", "<g font-size=\"{prose_size}\">\n{prose}</g>"))
+  prose = lines_of(board, step)
   expect prose.size > 1
-  expect sheet.labels.first_where(label => label.area.right > sheet.paper.right - 10.0) is none
+  expect_within_the_edge(prose)
+}
+
+test "any sentence that a key could have is wrapped to fit the paper" (seed: u32) {
+  var rng = random.new(seed)
+  board = drawn(samples.largest_puzzle)
+  cells = rng.sample(board.cells(), 1 + rng.below(12))
+  size = 1 + rng.below(4)
+  indexes: List<Index> = List.filled_by(26, index => index)
+  inner = Group { kind: Kind.all[rng.below(3)], indexes: rng.sample(indexes, size) }
+  outer = Group { kind: Kind.all[rng.below(3)], indexes: rng.sample(indexes, size) }
+  unit = Unit { kind: inner.kind, index: inner.indexes[0] }
+  deductions: List<Deduction> = [
+    :last_spot(unit, cells[0]),
+    :crowding(unit),
+    :confinement(Confinement { inner, outer }),
+  ]
+  for deduction in deductions {
+    expect_within_the_edge(lines_of(board, Step { deduction, crossed: cells }))
+  }
 }
 
 test "no word of the key is cut off where there's no Helvetica or Arial" {

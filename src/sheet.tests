@@ -18,6 +18,7 @@ pub data Sheet {
   paper: Area,
   squares: List<Area> = [],
   badges: List<Area> = [],
+  dogs: List<Area> = [],
   labels: List<Label> = [],
 }
 
@@ -41,7 +42,7 @@ data Style {
   fill: Text = "#000",
 }
 
-pub fn Sheet.read(svg: Str, font: Font = :helvetica) -> Sheet {
+pub fn Sheet.read(svg: Str, font: Font) -> Sheet {
   source = svg.replace("</g><", "</g>\n<")
   tags = source.lines()
   width = number_in(tags[0], "width")
@@ -54,6 +55,9 @@ pub fn Sheet.read(svg: Str, font: Font = :helvetica) -> Sheet {
     style = groups[groups.size - 1].applied(tag)
     if tag.starts_with("<g ") {
       groups.push(style)
+    } else if tag.starts_with("<ellipse ") {
+      // Only a dog has one, for its muzzle. Its head and ears fill this much of their group.
+      sheet.dogs.push(groups[groups.size - 1].area(-24.0, -20.0, 48.0, 39.0))
     } else if tag.starts_with("</g>") {
       _ = groups.pop()
     } else if tag.starts_with("<rect x=") {
