@@ -10,11 +10,13 @@ const page_width = 680
 const margin = 60
 const grid_width = page_width - 2 * margin
 const grid_top = 190
-const prose_size = 14
+const prose_size = 13
 const line_height = 19
 
-// SVG doesn't wrap text, and the reader's font is unknown, so this leaves some room to spare.
-const line_characters = 86.0
+// SVG doesn't wrap text, and the reader's font is unknown. These leave room for a wide one, such as
+// DejaVu Sans.
+const line_characters = 84.0
+const title_size = 29
 
 // This is given the board and not the Puzzle, so it has no answer to give away.
 pub fn puzzle_page(board: Board, caption: Str) -> Text {
@@ -83,7 +85,7 @@ fn page(height: Int, heading: Str, body: Html) -> Text {
     <svg xmlns="http://www.w3.org/2000/svg" width="{page_width}" height="{height}" viewBox="0 0 {page_width} {height}" font-family="Helvetica, Arial, sans-serif">
     <title>{heading}</title>
     <rect width="{page_width}" height="{height}" fill="#fff"/>
-    <text x="{page_width / 2}" y="62" font-size="32" font-weight="bold" text-anchor="middle">{heading}</text>
+    <text x="{page_width / 2}" y="62" font-size="{title_size}" font-weight="bold" text-anchor="middle">{heading}</text>
     {drawing.dog(margin + 24, 50, :left, 1)}{drawing.dog(page_width - margin - 24, 50, :right, 0)}{body}
     </svg>
 
