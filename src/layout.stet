@@ -3,6 +3,7 @@ import random { Rng }
 import ./board {
   Board, Cell, Index, Side, are_touching, is_answer, is_fair_yard, same_cells_stay_fair,
 }
+import ./lottery
 
 pub type Layout { pub readonly board: Board, pub readonly dogs: List<Cell> }
   // However the borders move, the hidden dogs are an answer.
@@ -44,25 +45,26 @@ fn hide_dogs(side: Side, edit rng: Rng) -> List<Cell> {
 // A yard that's still growing. Its frontier has the cells beside it, though some may be taken.
 type Sprout { frontier: List<Cell>, vigor: F64 }
 
+fn Sprout.weight(self) -> F64 {
+  if @frontier.is_empty() { 0.0 } else { @vigor }
+}
+
 fn grow_yards(side: Side, dogs: [Cell], edit rng: Rng) -> Board {
   var board = Board(side), taken = Set.of(dogs), sprouts = List<Sprout>()
   for yard, dog in dogs {
     // Dogs don't touch and don't share a line, so no other dog can have taken this neighbor.
-    doorstep = rng.choice(board.neighbors(dog)) else panic("every cell has neighbors")
+    beside = board.neighbors(dog)
+    doorstep = beside[rng.below(beside.size)]
     taken.add(doorstep)
     board.set_yard(dog, yard)
     board.set_yard(doorstep, yard)
 
     // Yards grow at different rates, since a mix of small and large ones gives the solver a start.
     vigor = 0.05 + rng.float().powi(2)
-    sprouts.push(Sprout { frontier: board.neighbors(dog) + board.neighbors(doorstep), vigor })
+    sprouts.push(Sprout { frontier: beside + board.neighbors(doorstep), vigor })
   }
 
-  while rng.weighted(sprouts.map(sprout => if sprout.frontier.is_empty() {
-    0.0
-  } else {
-    sprout.vigor
-  })) is some(yard) {
+  while lottery.weighted(sprouts.map(sprout => sprout.weight()), edit rng) is some(yard) {
     edit frontier = sprouts[yard].frontier
     cell = frontier.swap_remove(rng.below(frontier.size))
     if taken.has(cell) { continue }

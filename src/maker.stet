@@ -6,6 +6,7 @@
 import random { Rng }
 import ./board { Board, Cell, Side, is_in_reading_order }
 import ./layout { Layout }
+import ./lottery
 import ./puzzle { Puzzle }
 import ./rivals
 import ./solver { Grade }
@@ -51,7 +52,7 @@ fn tighten(take start: Layout, grade: Grade, edit rng: Rng) -> Layout? {
     traded = propose_trade(layout, open, edit rng) else continue
     working = solver.solve(traded.board, grade)
     is_too_easy = working.open.size == side and working.grade() != grade
-    if is_too_easy or working.open.size > open.size + rng.between(0, max_setback) { continue }
+    if is_too_easy or working.open.size > open.size + rng.below(max_setback + 1) { continue }
 
     layout = traded
     open = working.open
@@ -71,7 +72,7 @@ fn propose_trade(layout: Layout, open: [Cell], edit rng: Rng) -> Layout? {
   claim if result is some(traded) { traded.dogs == layout.dogs }
 
   stray = pick_stray(layout, open, edit rng)
-  if rng.chance(0.5) {
+  if rng.float() < 0.5 {
     var rival =
       rivals.find(layout.board, open, layout.dogs, stray, 2 * layout.board.side) else [stray]
     rng.shuffle(edit rival)
@@ -88,7 +89,7 @@ fn pick_stray(layout: Layout, open: [Cell], edit rng: Rng) -> Cell {
   for cell in open { open_counts[layout.board.yard_of(cell)] += 1 }
   strays = open.filter(cell => not layout.dogs.has(cell))
   weights = strays.map(cell => 1.0 / F64(open_counts[layout.board.yard_of(cell)]))
-  strays[rng.weighted(weights) else panic("an unsolved board has a stray")]
+  strays[lottery.weighted(weights, edit rng) else panic("an unsolved board has a stray")]
 }
 
 fn roughly_nearest_first(board: Board, center: Cell, edit rng: Rng) -> List<Cell> {
