@@ -55,6 +55,8 @@ skipped without breaking a proof
 - That the key's sentences say what its steps do. A test reads and follows them.
 - That the pictures show the right things. Tests rebuild the yards from the heavy lines alone, and
   find each row and column number, yard letter, step number and badge.
+- That it will photocopy: the heavy lines are black, on top of pale squares, and at least four times
+  as wide as the others.
 - That the grid and the words fit on the page without overlapping, in Helvetica or Arial, and in
   the wider DejaVu Sans that a viewer may use in their place.
 - That a puzzle is never saved without its keys, even after a power cut or a disk fault.

@@ -134,6 +134,22 @@ fn expect_on_the_paper(sheet: Sheet) {
   }
 }
 
+// Returns how light a color such as #ffd0a1 is in gray, from 0 for black to 255 for white.
+fn gray_of(color: Str) -> Int {
+  rgb = color.trim_prefix("#").parse_digits(16) else panic("{color} isn't a color")
+  (299 * (rgb / 65_536) + 587 * (rgb / 256 % 256) + 114 * (rgb % 256)) / 1000
+}
+
+// The heavy lines are black, on top of pale squares, and can't be taken for the squares' own edges.
+fn expect_fit_to_photocopy(sheet: Sheet) {
+  heavy = sheet.coats.last() else panic("there's no grid")
+  expect not heavy.is_square and heavy.stroke == "#000" and heavy.fill == "none"
+  for coat in sheet.coats[..sheet.coats.size - 1] {
+    expect coat.is_square and gray_of(coat.fill) >= 192
+    expect 4.0 * coat.stroke_width <= heavy.stroke_width
+  }
+}
+
 const longest_caption = "26 by 26, medium, no. 18446744073709551615"
 
 test "at every size, the puzzle page has its numbers, letters and caption, and fits the paper" {
@@ -142,6 +158,7 @@ test "at every size, the puzzle page has its numbers, letters and caption, and f
   sheet = Sheet.read(puzzle_page(board, longest_caption), each(Font.all))
   expect_numbered(sheet, board)
   expect_on_the_paper(sheet)
+  expect_fit_to_photocopy(sheet)
   for cell in board.cells() {
     expect sheet.words_in(square_of(sheet, board, cell)) == letters_for(board, cell)
   }
@@ -150,12 +167,21 @@ test "at every size, the puzzle page has its numbers, letters and caption, and f
   expect words.has(longest_caption) and words.any(line => line.starts_with("Place {board.side} "))
 }
 
+test "the puzzle page gives every rule" {
+  sheet = Sheet.read(puzzle_page(drawn("AABB CABB CCBB CDDB"), ""), :helvetica)
+  words = sheet.words_in(sheet.paper).join(" ")
+  expect words.contains("Place 4 shy dogs: one in each row, each column and each fenced yard.")
+  expect words.contains("No two dogs may touch, not even at a corner.")
+}
+
 fn expect_readable_key(puzzle: Puzzle, font: Font) {
   board = puzzle.board
   sheet = Sheet.read(key_page(puzzle, longest_caption), font)
   expect_numbered(sheet, board)
   expect_on_the_paper(sheet)
+  expect_fit_to_photocopy(sheet)
   expect sheet.words_in(sheet.paper).has("The key to {longest_caption}")
+  expect sheet.words_in(sheet.paper).join(" ").contains(wording.key_legend)
   expect sheet.words_in(sheet.paper).any(line => line.starts_with("Grade: {puzzle.grade.name}."))
 
   for at, step in puzzle.steps {

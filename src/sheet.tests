@@ -13,13 +13,17 @@ pub fn Area.overlaps(self, other: Area) -> Bool {
 
 pub data Label { words: Text, area: Area, color: Text }
 
-// `badges` are the black circles.
+// How a square of the grid, or the path of its heavy lines, is painted.
+pub data Coat { is_square: Bool, fill: Text, stroke: Text, stroke_width: F64 }
+
+// `badges` are the black circles. Each of `coats` is painted over those before it.
 pub data Sheet {
   paper: Area,
   squares: List<Area> = [],
   badges: List<Area> = [],
   dogs: List<Area> = [],
   labels: List<Label> = [],
+  coats: List<Coat> = [],
 }
 
 pub fn Sheet.words_in(self, area: Area) -> List<Text> {
@@ -40,6 +44,8 @@ data Style {
   is_bold: Bool = false,
   anchor: Text = "start",
   fill: Text = "#000",
+  stroke: Text = "none",
+  stroke_width: F64 = 1.0,
 }
 
 pub fn Sheet.read(svg: Str, font: Font) -> Sheet {
@@ -47,6 +53,7 @@ pub fn Sheet.read(svg: Str, font: Font) -> Sheet {
   tags = source.lines()
   width = number_in(tags[0], "width")
   height = number_in(tags[0], "height")
+  expect attribute(tags[0], "xmlns") == "http://www.w3.org/2000/svg"
   expect attribute(tags[0], "viewBox") == "0 0 {width} {height}"
 
   var sheet = Sheet { paper: Style { font }.area(0.0, 0.0, width, height) }
@@ -63,6 +70,9 @@ pub fn Sheet.read(svg: Str, font: Font) -> Sheet {
     } else if tag.starts_with("<rect x=") {
       (x, y) = (number_in(tag, "x"), number_in(tag, "y"))
       sheet.squares.push(style.area(x, y, number_in(tag, "width"), number_in(tag, "height")))
+      sheet.coats.push(style.coat(is_square: true))
+    } else if attribute(tag, "d") is some(path) and path.starts_with("M0 0H") {
+      sheet.coats.push(style.coat(is_square: false))
     } else if tag.starts_with("<circle ") and style.fill == "#000" {
       (x, y, radius) = (number_in(tag, "cx"), number_in(tag, "cy"), number_in(tag, "r"))
       sheet.badges.push(style.area(x - radius, y - radius, 2.0 * radius, 2.0 * radius))
@@ -81,6 +91,8 @@ fn Style.applied(self, tag: Str) -> Style {
   if attribute(tag, "font-weight") is some(weight) { style.is_bold = weight == "bold" }
   if attribute(tag, "text-anchor") is some(anchor) { style.anchor = anchor }
   if attribute(tag, "fill") is some(fill) { style.fill = fill }
+  if attribute(tag, "stroke") is some(stroke) { style.stroke = stroke }
+  if attribute(tag, "stroke-width") is some(width) { style.stroke_width = number(width) }
   if attribute(tag, "transform") is some(transform) {
     (shift, scale) = transform.trim_prefix("translate(").trim_suffix(")").cut_text(") scale(")
     [x, y] = shift.words().map(number)[..] else panic("can't follow {transform}")
@@ -99,6 +111,10 @@ fn Style.area(self, x: F64, y: F64, width: F64, height: F64) -> Area {
     right: @x + (x + width) * @scale,
     bottom: @y + (y + height) * @scale,
   }
+}
+
+fn Style.coat(self, is_square: Bool) -> Coat {
+  Coat { is_square, fill: @fill, stroke: @stroke, stroke_width: @stroke_width * @scale }
 }
 
 fn Style.label(self, tag: Str) -> Label {
