@@ -1,6 +1,11 @@
 # Notes
 
 ## Open questions about the spec
+- **May puzzles of one size and number have the same answer at different grades?** Today they often
+  do, since each grade's search starts from the same hidden dogs. At size 8, easy and medium share
+  an answer for about three numbers in four, and hard shares it for about two in five. So one key
+  can give another puzzle away. Mixing the grade into the seed would end that, but it would change
+  the puzzles that are already in print (rule 8), so README.md just warns of it.
 - **How large can a grid be?** The spec doesn't say. It's 4 to 26 squares a side: dogs can't be
   placed on a grid of 2 or 3, and the key names each yard by a letter of the alphabet.
 - **What's a grade?** It's taken to be easy, medium or hard, by the hardest kind of deduction that

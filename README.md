@@ -16,7 +16,7 @@ It prints the grade, and saves three files in the folder that you name:
 | dogs-6x6-easy-42-key.svg | The answer, the grade and the deductions in order. Each square shows the step that settles it |
 | dogs-6x6-easy-42-key.txt | The key as text, to paste into an article |
 
-`--size` is 4 to 26. Up to 12 takes a second or less. 26 takes about ten seconds, and at times a
+`--size` is 4 to 26. Up to 12 takes a second or less. 26 takes ten or twenty seconds, and at times a
 minute, and is best printed as a poster.
 
 | `--grade` | The hardest deduction that it needs |
@@ -25,6 +25,9 @@ minute, and is best printed as a poster.
 | medium | A dog on some square would leave a yard, row or column no room |
 | hard | Two to four yards, rows or columns lie within just as many others. It needs a size of 5 or more |
 
+Give each puzzle its own number, or leave `--seed` out. Puzzles of the same size and number often
+have the same answer, even at different grades.
+
 It exits with 2 for a wrong option, and with 1 if it can't save a file or its search gives up.
 
 ## How sure it is
@@ -32,7 +35,9 @@ The proofs are about the puzzle that the command holds in memory. They stop shor
 pictures that are made from it, and don't say that the search will find one.
 
 **Proved**
-- A puzzle has the size and the grade that you asked for, and no second answer.
+- A puzzle has no second answer.
+- It has the size and the grade that the search was asked for. That the command passes your options
+  on to the search is only tested.
 - Its key places every dog and crosses off every other square. No step crosses off a dog.
 - The grade is that of the key's hardest step. Which kind of step has which grade is only tested.
 - Trading squares never spoils or changes the hidden answer.
@@ -50,6 +55,7 @@ skipped without breaking a proof
 **Only tested**
 - That the search finds a puzzle, and that no 4 by 4 puzzle is hard. A test tries every such board.
 - That a number keeps its puzzle. Tests remember about 200 puzzles, of sizes 4 to 12, 15 and 26.
+  The build also refuses any random draw that Stet doesn't promise to keep between releases.
 - That the key takes the easiest deduction, and that an easier grade's wouldn't solve the puzzle.
   Tests compare it with a slow solver that tries every deduction, mostly on sizes up to 9.
 - That the key's sentences say what its steps do. A test reads and follows them.

@@ -1,5 +1,5 @@
-// A finished puzzle. Only a Puzzle can be printed, so its claims hold of all that the command
-// writes.
+// A finished puzzle. All that the command writes is made from one, though its claims don't reach
+// the words and the pictures.
 import ./board { Board, Cell, is_answer, is_fair_yard }
 import ./key { can_be_followed, is_left, places }
 import ./solver { Grade, Step, grade_of, spares }
