@@ -1,15 +1,10 @@
 # Notes
 
 ## Open questions about the spec
-- **May puzzles of one size and number have the same answer at different grades?** Today they often
-  do, since each grade's search starts from the same hidden dogs. At size 8, easy and medium share
-  an answer for about three numbers in four, and hard shares it for about two in five. So one key
-  can give another puzzle away. Mixing the grade into the seed would end that, but it would change
-  the puzzles that are already in print (rule 8), so README.md just warns of it.
-- **How large can a grid be?** The spec doesn't say. It's 4 to 26 squares a side: dogs can't be
-  placed on a grid of 2 or 3, and the key names each yard by a letter of the alphabet.
-- **What's a grade?** It's taken to be easy, medium or hard, by the hardest kind of deduction that
-  the key needs.
+- **May a page's FILE be called dogs.txt?** Its keys then have the same names as those of a puzzle
+  that's made alone, such as dogs-6x6-easy-42-key.txt. In one folder, the later run replaces the
+  other's keys. They're still that puzzle's keys, step for step, but they name the other dogs. It's
+  allowed, since the ticket sets both names, and README.md warns of it.
 
 ## Rules that must always hold
 1. The printed answer is right: one dog in each row, column and yard, and no two dogs touch.
@@ -20,15 +15,36 @@
    black-and-white copy is the same puzzle.
 6. I can follow the key from an empty grid to the answer without guessing, and no step crosses off
    a square where a dog belongs.
-7. Nothing on the puzzle page but the borders tells me where a dog is.
+7. Nothing on a puzzle's page but the borders tells me where a dog is.
 8. A size, grade and number always give the same puzzle, so I can make its key a month later. A
    change to the search, or to the order of the solver's deductions, can break this.
+9. Each puzzle on a newsletter page is the very one that its size, grade and number give alone, and
+   no two on a page share an answer.
+10. A saved page always has its own answers and keys beside it, even if a run that replaces it
+    fails.
+11. The page, its strip of answers and its keys survive photocopying, and no words on them overlap
+    or are cut off.
 
 ## Other rules
 - Every yard has at least two squares, since a yard of one gives its dog away.
-- Yards are lettered and colored in reading order, and each belongs to the dog with that initial.
+- Yards are lettered and colored in reading order. In a puzzle that's made alone, each belongs to
+  the invented dog with that initial.
 - The key always takes the easiest deduction that gets somewhere, even one that turns out not to be
   needed.
 - A hard puzzle of size 4 is refused, because trying every 4 by 4 board found none.
 - The folder is made if it's missing. Running the same options again replaces that puzzle's files.
 - The puzzle is saved after its keys, so it's never there without them.
+- A run that replaces a page removes the old page first, and saves the new one last. So if it fails
+  while saving, there may be no page. Keys of puzzles that are no longer on the page are left alone.
+- Runs that save pages in one folder take turns.
+- A page's FILE is UTF-8. One that isn't can't be read, so it exits with 1.
+- Its words, such as `paper`, `a4` and `easy`, are in lower case.
+- A FILE whose only dot comes first, such as `.may`, has no extension.
+- A character is what a reader sees as one, so an accent doesn't count, however it's typed.
+- A name or a note is refused if it has a control character, such as a tab, or a pile of more than
+  two accents on one letter. So is a name with nothing to see.
+- If the dogs' words can't fit, the line at fault is that of the first dog there's no room for.
+  Words are never split.
+- On a page, the grids are all about as wide as each other, whatever their sizes. The dogs' type
+  gets larger only once the squares are 10 mm.
+- The strip has no yard letters, or row and column numbers, as its squares are too small for them.
