@@ -35,7 +35,7 @@ pub fn puzzle_page(board: Board, caption: Str) -> Text {
 pub fn key_page(puzzle: Puzzle, caption: Str) -> Text {
   var prose = List<Html>(), y = grid_top + grid_width + 40
   add_paragraph(edit prose, edit y, margin, wording.grade_line(puzzle))
-  add_paragraph(edit prose, edit y, margin, wording.key_legend)
+  add_paragraph(edit prose, edit y, margin, wording.key_legend())
   for at, step in puzzle.steps {
     prose.push("""
       <text x="{margin + 22}" y="{y}" font-weight="bold" text-anchor="end">{at + 1}.</text>

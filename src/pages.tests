@@ -181,7 +181,7 @@ fn expect_readable_key(puzzle: Puzzle, font: Font) {
   expect_on_the_paper(sheet)
   expect_fit_to_photocopy(sheet)
   expect sheet.words_in(sheet.paper).has("The key to {longest_caption}")
-  expect sheet.words_in(sheet.paper).join(" ").contains(wording.key_legend)
+  expect sheet.words_in(sheet.paper).join(" ").contains(wording.key_legend())
   expect sheet.words_in(sheet.paper).any(line => line.starts_with("Grade: {puzzle.grade.name}."))
 
   for at, step in puzzle.steps {

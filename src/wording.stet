@@ -6,9 +6,20 @@ import ./solver { Step }
 
 pub const title = "Dogs Avoiding Eye Contact"
 
-pub const key_legend = "Archie's yard is marked A, and so on. r2c5 means row 2, column 5. Whenever you place a dog, cross off the rest of its row, column and yard, and the squares that touch it."
+// The dogs that a key speaks of. The first name that's listed has yard A, and so on, and any yards
+// after the last have no name.
+pub type Cast = invented | listed(List<Text>)
 
-// Each yard belongs to the dog whose name starts with its letter.
+pub fn key_legend(cast: Cast = :invented) -> Text {
+  letters = match cast {
+    :invented => "Archie's yard is marked A, and so on."
+    :listed(_) => "Each yard is marked with its letter."
+  }
+
+  "{letters} r2c5 means row 2, column 5. Whenever you place a dog, cross off the rest of its row, column and yard, and the squares that touch it."
+}
+
+// Each yard belongs to the invented dog whose name starts with its letter.
 const dog_names: [Str; max_side] = [
   "Archie", "Biscuit", "Cleo", "Daisy", "Echo", "Fig", "Ginger", "Hazel", "Iggy", "Juno", "Koda",
   "Luna", "Maple", "Noodle", "Olive", "Pepper", "Quincy", "Rosie", "Scout", "Teddy", "Uma",
@@ -26,31 +37,31 @@ pub fn grade_line(puzzle: Puzzle) -> Text {
   "Grade: {puzzle.grade.name}. It takes {puzzle.steps.size} steps, and {puzzle.grade.needs}."
 }
 
-pub fn explain(board: Board, step: Step) -> Text {
+pub fn explain(board: Board, step: Step, cast: Cast = :invented) -> Text {
   match step.deduction {
     :last_spot(unit, spot) => {
-      dog = dog_names[board.yard_of(spot)]
-      "Only one square is left in {unit_name(unit)}, so {dog} sits at {cell_name(spot)}."
+      dog = dog_name(board.yard_of(spot), cast)
+      "Only one square is left in {unit_name(unit, cast)}, so {dog} sits at {cell_name(spot)}."
     }
     :crowding(unit) => {
       cells = listed(step.crossed.map(cell_name), "or")
       them = if step.crossed.size == 1 { "it" } else { "them" }
-      "A dog at {cells} would leave no room in {unit_name(unit)}, so cross {them} off."
+      "A dog at {cells} would leave no room in {unit_name(unit, cast)}, so cross {them} off."
     }
     :confinement(confinement) => {
       outer = confinement.outer
       those = if outer.indexes.size == 1 { "that" } else { "those" }
-      "What's left of {group_name(confinement.inner)} lies in {group_name(outer)}, so cross off the rest of {those} {noun(outer)}."
+      "What's left of {group_name(confinement.inner, cast)} lies in {group_name(outer, cast)}, so cross off the rest of {those} {noun(outer)}."
     }
   }
 }
 
 // Returns the grade, the answer and the steps as plain text, to paste into a newsletter.
-pub fn key_text(puzzle: Puzzle, seed: u64) -> Text {
+pub fn key_text(puzzle: Puzzle, seed: u64, cast: Cast = :invented) -> Text {
   var text = "{title}: the key\n{caption(puzzle, seed)}\n{grade_line(puzzle)}\n\n"
   text.add("Each letter is a yard, and its dog is in brackets.\n\n{answer_grid(puzzle)}\n")
-  text.add("{key_legend}\n\n")
-  for at, step in puzzle.steps { text.add("{at + 1}. {explain(puzzle.board, step)}\n") }
+  text.add("{key_legend(cast)}\n\n")
+  for at, step in puzzle.steps { text.add("{at + 1}. {explain(puzzle.board, step, cast)}\n") }
   text
 }
 
@@ -75,14 +86,32 @@ fn answer_grid(puzzle: Puzzle) -> Text {
 
 fn cell_name(cell: Cell) -> Text { "r{cell.row + 1}c{cell.column + 1}" }
 
-fn unit_name(unit: Unit) -> Text { group_name(Group { kind: unit.kind, indexes: [unit.index] }) }
-
-// Returns words such as "rows 1 and 2" or "Cleo's yard".
-fn group_name(group: Group) -> Text {
-  match group.kind {
-    :yard => "{listed(group.indexes.map(yard => "{dog_names[yard]}'s"), "and")} {noun(group)}"
-    :row | :column => "{noun(group)} {listed(group.indexes.map(index => "{index + 1}"), "and")}"
+fn dog_name(yard: Index, cast: Cast) -> Text {
+  match cast {
+    :invented => dog_names[yard]
+    :listed(names) => names.get(yard) else "a dog"
   }
+}
+
+fn unit_name(unit: Unit, cast: Cast) -> Text {
+  group_name(Group { kind: unit.kind, indexes: [unit.index] }, cast)
+}
+
+// Returns words such as "rows 1 and 2", "Cleo's yard" or "yards A (Bella) and F".
+fn group_name(group: Group, cast: Cast) -> Text {
+  match (group.kind, cast) {
+    (:yard, :invented) =>
+      "{listed(group.indexes.map(yard => "{dog_names[yard]}'s"), "and")} {noun(group)}"
+    (:yard, :listed(names)) =>
+      "{noun(group)} {listed(group.indexes.map(yard => letter_and_name(yard, names)), "and")}"
+    (:row | :column, _) =>
+      "{noun(group)} {listed(group.indexes.map(index => "{index + 1}"), "and")}"
+  }
+}
+
+// The letter always comes too, since two dogs may have the same name.
+fn letter_and_name(yard: Index, names: [Text]) -> Text {
+  if names.get(yard) is some(name) { "{yard_letter(yard)} ({name})" } else { yard_letter(yard) }
 }
 
 fn noun(group: Group) -> Text {

@@ -18,7 +18,7 @@ test "the key of a hard puzzle" {
      4 [D] D  E  E  B
      5  D  D  E [E] E
 
-    {key_legend}
+    Archie's yard is marked A, and so on. r2c5 means row 2, column 5. Whenever you place a dog, cross off the rest of its row, column and yard, and the squares that touch it.
 
     1. What's left of Cleo's yard lies in row 3, so cross off the rest of that row.
     2. A dog at r2c2, r2c3, r4c2 or r4c3 would leave no room in Cleo's yard, so cross them off.
@@ -33,12 +33,37 @@ test "the key of a hard puzzle" {
     """
 }
 
+test "a key with listed dogs gives each yard's letter, and its dog's name if it has one" {
+  puzzle = Puzzle.of(drawn("AABBB AABBB ACCBB DDEEB DDEEE")) else panic("it has one answer")
+  text = key_text(puzzle, 7, :listed(["Bella", "Mac & Cheese", "Bella"]))
+  expect text.lines()[..13] == key_text(puzzle, 7).lines()[..13]
+  expect text.lines()[13..].join("\n") == """
+    Each yard is marked with its letter. r2c5 means row 2, column 5. Whenever you place a dog, cross off the rest of its row, column and yard, and the squares that touch it.
+
+    1. What's left of yard C (Bella) lies in row 3, so cross off the rest of that row.
+    2. A dog at r2c2, r2c3, r4c2 or r4c3 would leave no room in yard C (Bella), so cross them off.
+    3. A dog at r4c5 would leave no room in column 4, so cross it off.
+    4. What's left of yards A (Bella) and D lies in columns 1 and 2, so cross off the rest of those columns.
+    5. Only one square is left in yard C (Bella), so Bella sits at r3c3.
+    6. Only one square is left in row 4, so a dog sits at r4c1.
+    7. Only one square is left in yard A (Bella), so Bella sits at r1c2.
+    8. Only one square is left in yard B (Mac & Cheese), so Mac & Cheese sits at r2c5.
+    9. Only one square is left in yard E, so a dog sits at r5c4.
+    """
+}
+
+test "a key with listed dogs has no invented one, even if the list is empty" {
+  puzzle = Puzzle.of(drawn(samples.largest_puzzle)) else panic("it has one answer")
+  text = key_text(puzzle, 7, :listed(List.filled(each(0, 3, 26), "Bella")))
+  for name in dog_names { expect not text.contains(name) }
+}
+
 test "the yards are lettered from A to Z" {
   expect List.filled_by(26, yard => "{yard_letter(yard)}").join("") == "ABCDEFGHIJKLMNOPQRSTUVWXYZ"
 }
 
 // Someone with a pencil, who has only the grid and the key's sentences, and checks each one.
-type Reader { board: Board, open: List<Cell>, dogs: List<Cell> = [] }
+type Reader { board: Board, cast: Cast, open: List<Cell>, dogs: List<Cell> = [] }
 
 fn between(text: Str, before: Str, after: Str) -> Str {
   (_, some(rest)) = text.cut_text(before) else panic("no `{before}` in: {text}")
@@ -58,7 +83,7 @@ fn Reader.units_in(self, phrase: Str) -> List<List<Cell>> {
     if word.trim_chars(",").to_int() is some(number) {
       is_row = phrase.starts_with("row")
       units.push(@open.filter(cell => (if is_row { cell.row } else { cell.column }) == number - 1))
-    } else if word.contains("'s") {
+    } else if word.contains("'s") or word.trim_chars(",").size == 1 {
       units.push(@open.filter(cell => @board.yard_of(cell) == Int(word[0] - 'A')))
     }
   }
@@ -70,7 +95,13 @@ fn Reader.follow(edit self, sentence: Str) {
   if sentence.starts_with("Only one") {
     dog = read_cell(between(sentence, "sits at ", "."))
     expect @units_in(between(sentence, "left in ", ", so")) == [[dog]]
-    expect Int(between(sentence, ", so ", " sits")[0] - 'A') == @board.yard_of(dog)
+    name = between(sentence, ", so ", " sits")
+    yard = @board.yard_of(dog)
+    match @cast {
+      :invented => expect Int(name[0] - 'A') == yard
+      :listed(names) => expect name == if yard < names.size { names[yard] } else { "a dog" }
+    }
+
     @open.retain(cell => not @board.clash(cell, dog))
     @dogs.push(dog)
   } else if sentence.starts_with("A dog at") {
@@ -97,14 +128,17 @@ fn expect_followable(side: Int, grade: Grade, seed: u64) {
 }
 
 fn expect_key_followable(puzzle: Puzzle) {
-  var reader = Reader { board: puzzle.board, open: puzzle.board.cells() }
-  for step in puzzle.steps {
-    before = reader.open
-    reader.follow(explain(puzzle.board, step))
-    expect step.crossed == before.filter(cell => not reader.open.has(cell))
-  }
+  casts: List<Cast> = [:invented, :listed(["Zoë", "Bella", "Bella"])]
+  for cast in casts {
+    var reader = Reader { board: puzzle.board, cast, open: puzzle.board.cells() }
+    for step in puzzle.steps {
+      before = reader.open
+      reader.follow(explain(puzzle.board, step, cast))
+      expect step.crossed == before.filter(cell => not reader.open.has(cell))
+    }
 
-  expect reader.dogs.sorted_by(dog => dog.row) == puzzle.dogs
+    expect reader.dogs.sorted_by(dog => dog.row) == puzzle.dogs
+  }
 }
 
 test "each sentence is true, and they lead to the answer" (
