@@ -3,8 +3,9 @@ import markup
 import unicode/wrapping
 import ./board { Board }
 import ./drawing { cell_size }
+import ./lettering
 import ./puzzle { Puzzle }
-import ./wording
+import ./wording { Cast }
 
 const page_width = 680
 const margin = 60
@@ -12,6 +13,7 @@ const grid_width = page_width - 2 * margin
 const grid_top = 190
 const prose_size = 13
 const line_height = 19
+const step_indent = 30
 
 // SVG doesn't wrap text, and the reader's font is unknown. These leave room for a wide one, such as
 // DejaVu Sans.
@@ -32,16 +34,17 @@ pub fn puzzle_page(board: Board, caption: Str) -> Text {
     """)
 }
 
-pub fn key_page(puzzle: Puzzle, caption: Str) -> Text {
+pub fn key_page(puzzle: Puzzle, caption: Str, cast: Cast = :invented) -> Text {
   var prose = List<Html>(), y = grid_top + grid_width + 40
-  add_paragraph(edit prose, edit y, margin, wording.grade_line(puzzle))
-  add_paragraph(edit prose, edit y, margin, wording.key_legend())
+  add_paragraph(edit prose, edit y, margin, wording.grade_line(puzzle), cast)
+  add_paragraph(edit prose, edit y, margin, wording.key_legend(cast), cast)
   for at, step in puzzle.steps {
     prose.push("""
       <text x="{margin + 22}" y="{y}" font-weight="bold" text-anchor="end">{at + 1}.</text>
 
       """)
-    add_paragraph(edit prose, edit y, margin + 30, wording.explain(puzzle.board, step))
+    sentence = wording.explain(puzzle.board, step, cast)
+    add_paragraph(edit prose, edit y, margin + step_indent, sentence, cast)
   }
 
   center = page_width / 2
@@ -57,9 +60,20 @@ pub fn key_page(puzzle: Puzzle, caption: Str) -> Text {
     """)
 }
 
+// Whether a key's lines have room for a dog's name, with the marks that may come around it.
+pub fn has_room_for(name: Str) -> Bool {
+  lettering.width("({name}),", prose_size) <= grid_width - step_indent
+}
+
 // Writes the words from (x, y), and moves y below them.
-fn add_paragraph(edit prose: List<Html>, edit y: Int, x: Int, words: Str) {
-  for line in wrapping.at_spaces(words, line_characters, word => F64(word.char_count())) {
+fn add_paragraph(edit prose: List<Html>, edit y: Int, x: Int, words: Str, cast: Cast) {
+  lines = match cast {
+    :invented => wrapping.at_spaces(words, line_characters, word => F64(word.char_count()))
+    // A listed name may be all wide letters, so counting them won't do.
+    :listed(_) => lettering.wrapped(words, prose_size, page_width - margin - x)
+  }
+
+  for line in lines {
     prose.push("""
       <text x="{x}" y="{y}">{line}</text>
 

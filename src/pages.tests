@@ -174,14 +174,14 @@ test "the puzzle page gives every rule" {
   expect words.contains("No two dogs may touch, not even at a corner.")
 }
 
-fn expect_readable_key(puzzle: Puzzle, font: Font) {
+fn expect_readable_key(puzzle: Puzzle, font: Font, cast: Cast = :invented) {
   board = puzzle.board
-  sheet = Sheet.read(key_page(puzzle, longest_caption), font)
+  sheet = Sheet.read(key_page(puzzle, longest_caption, cast), font)
   expect_numbered(sheet, board)
   expect_on_the_paper(sheet)
   expect_fit_to_photocopy(sheet)
   expect sheet.words_in(sheet.paper).has("The key to {longest_caption}")
-  expect sheet.words_in(sheet.paper).join(" ").contains(wording.key_legend())
+  expect sheet.words_in(sheet.paper).join(" ").contains(wording.key_legend(cast))
   expect sheet.words_in(sheet.paper).any(line => line.starts_with("Grade: {puzzle.grade.name}."))
 
   for at, step in puzzle.steps {
@@ -220,9 +220,26 @@ test "so do the keys of the smallest and the largest grids" {
   expect_readable_key(Puzzle.of(board) else panic("it has one answer"), each(Font.all))
 }
 
+test "a key with listed dogs has every sentence, and fits the paper whatever their names" {
+  puzzle = maker.make(each(5, 9), :hard, 3) else panic("the search gave up")
+  name = each("W".repeat(20), "WWWW MMMM WWWW MMMM", "<Zoë> & \"O'Malley\"", "犬".repeat(20))
+  expect has_room_for(name)
+  cast: Cast = :listed(List.filled(puzzle.board.side - 1, name))
+  for font in Font.all { expect_readable_key(puzzle, font, cast) }
+
+  sheet = Sheet.read(key_page(puzzle, "", cast), :helvetica)
+  words = sheet.words_in(sheet.paper).join(" ")
+  expect not words.contains("Archie")
+  for at, step in puzzle.steps {
+    expect words.contains(" {at + 1}. {wording.explain(puzzle.board, step, cast)}")
+  }
+}
+
+expect not has_room_for("\u{fdfd}".repeat(4))
+
 fn lines_of(board: Board, step: Step) -> List<Html> {
   var prose = List<Html>(), y = 40
-  add_paragraph(edit prose, edit y, margin + 30, wording.explain(board, step))
+  add_paragraph(edit prose, edit y, margin + 30, wording.explain(board, step), :invented)
   prose
 }
 

@@ -1,5 +1,6 @@
 // Reads one of our SVG pages as a viewer would, to find where each thing lands on the paper. It
 // expects each tag to start a line, or to follow the end of a group.
+import unicode
 
 pub data Area { left: F64, top: F64, right: F64, bottom: F64 }
 
@@ -119,9 +120,14 @@ fn Style.coat(self, is_square: Bool) -> Coat {
 
 fn Style.label(self, tag: Str) -> Label {
   (_, some(source)) = tag.trim_suffix("</text>").cut('>') else panic("no words in {tag}")
-  words = source.replace("&#39;", "'")
-  thousandths = words.bytes.sum(letter => letter_width(letter, @font, @is_bold))
-  width = @font_size * F64(thousandths) / 1000.0
+  expect not source.contains("<")
+  words = source
+    .replace("&#39;", "'")
+    .replace("&quot;", "\"")
+    .replace("&lt;", "<")
+    .replace("&gt;", ">")
+    .replace("&amp;", "&")
+  width = width_of(words, @font_size, @font, @is_bold)
   left = number_in(tag, "x") - match @anchor {
     "middle" => width / 2.0
     "end" => width
@@ -136,13 +142,15 @@ fn Style.label(self, tag: Str) -> Label {
 // These are the letters' widths, in thousandths of the font's size.
 const helvetica_widths: List<(Int, Text)> = [
   (191, "'"),
-  (222, "ijl"),
-  (278, " ,.:Ift"),
-  (333, "r"),
+  (222, "ijl’"),
+  (278, " ,.:Ift!/;"),
+  (333, "r()-"),
+  (355, "\""),
   (500, "Jcksvxyz"),
-  (556, "0123456789Labdeghnopqu"),
+  (556, "0123456789Labdeghnopqu?"),
+  (584, "<>"),
   (611, "FTZ"),
-  (667, "ABEKPSVXY"),
+  (667, "ABEKPSVXY&"),
   (722, "CDHNRUw"),
   (778, "GOQ"),
   (833, "Mm"),
@@ -151,14 +159,16 @@ const helvetica_widths: List<(Int, Text)> = [
 
 const helvetica_bold_widths: List<(Int, Text)> = [
   (238, "'"),
-  (278, " ,.Iijl"),
-  (333, ":ft"),
+  (278, " ,.Iijl/’"),
+  (333, ":ft()-!;"),
   (389, "r"),
+  (474, "\""),
   (500, "z"),
   (556, "0123456789Jaceksvxy"),
-  (611, "FLTZbdghnopqu"),
+  (584, "<>"),
+  (611, "FLTZbdghnopqu?"),
   (667, "EPSVXY"),
-  (722, "ABCDHKNRU"),
+  (722, "ABCDHKNRU&"),
   (778, "GOQw"),
   (833, "M"),
   (889, "m"),
@@ -169,12 +179,14 @@ const helvetica_bold_widths: List<(Int, Text)> = [
 const dejavu_widths: List<(Int, Text)> = [
   (280, "'ijl"),
   (300, "IJ"),
-  (320, " ,."),
-  (340, ":"),
+  (320, " ,.’"),
+  (340, ":/;"),
   (360, "f"),
-  (400, "t"),
-  (420, "r"),
-  (540, "sz"),
+  (380, "-"),
+  (400, "t()"),
+  (420, "r!"),
+  (460, "\""),
+  (540, "sz?"),
   (560, "Lc"),
   (580, "Fk"),
   (600, "vxy"),
@@ -184,9 +196,10 @@ const dejavu_widths: List<(Int, Text)> = [
   (700, "ABCRVXZ"),
   (740, "U"),
   (760, "HN"),
-  (780, "DG"),
+  (780, "DG&"),
   (800, "OQ"),
   (820, "w"),
+  (840, "<>"),
   (880, "M"),
   (980, "m"),
   (1000, "W"),
@@ -195,12 +208,15 @@ const dejavu_widths: List<(Int, Text)> = [
 const dejavu_bold_widths: List<(Int, Text)> = [
   (320, "'"),
   (360, " ijl"),
-  (380, ",.IJ"),
-  (400, ":"),
+  (380, ",.IJ/’"),
+  (400, ":;"),
+  (420, "-"),
   (440, "f"),
+  (460, "()!"),
   (480, "t"),
   (500, "r"),
-  (600, "csz"),
+  (540, "\""),
+  (600, "csz?"),
   (640, "L"),
   (660, "vxy"),
   (680, "aek"),
@@ -209,21 +225,28 @@ const dejavu_bold_widths: List<(Int, Text)> = [
   (740, "CPYZ"),
   (780, "ABKRVX"),
   (820, "U"),
-  (840, "DGHN"),
+  (840, "DGHN<>"),
   (860, "OQ"),
+  (880, "&"),
   (940, "w"),
   (1000, "M"),
   (1060, "m"),
   (1120, "W"),
 ]
 
-fn letter_width(letter: u8, font: Font, is_bold: Bool) -> Int {
+pub fn width_of(words: Str, font_size: F64, font: Font, is_bold: Bool) -> F64 {
+  // An accent takes no room of its own.
+  letters = unicode.nfd(words).char_list().filter(letter => unicode.char_width(letter) > 0)
+  font_size * F64(letters.sum(letter => letter_width(letter, font, is_bold))) / 1000.0
+}
+
+fn letter_width(letter: Char, font: Font, is_bold: Bool) -> Int {
   widths = match font {
     :helvetica => if is_bold { helvetica_bold_widths } else { helvetica_widths }
     :dejavu => if is_bold { dejavu_bold_widths } else { dejavu_widths }
   }
 
-  widths.first_where(((_, letters)) => letters.bytes.has(letter))?.0 else 1000
+  widths.first_where(((_, letters)) => letters.char_list().has(letter))?.0 else 1000
 }
 
 fn attribute(tag: Str, name: Str) -> Str? {

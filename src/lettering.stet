@@ -1,0 +1,69 @@
+// How much room words need. SVG doesn't wrap text, and the reader's font is unknown, so each letter
+// is taken to be as wide as in Helvetica, Arial or DejaVu Sans, whichever is widest.
+import unicode
+import unicode/wrapping
+
+pub type Weight = regular | bold
+
+// These are for ASCII, from the space to the tilde, in hundredths of the type's size.
+const regular_widths: [Int; 95] = [
+  32, 41, 46, 84, 64, 96, 78, 28, 40, 40, 50, 84, 32, 37, 32, 34,
+  64, 64, 64, 64, 64, 64, 64, 64, 64, 64, 34, 34, 84, 84, 84, 56,
+  102, 69, 69, 73, 78, 67, 62, 78, 76, 30, 50, 67, 56, 87, 75, 79,
+  67, 79, 73, 67, 62, 74, 69, 99, 69, 67, 69, 40, 34, 40, 84, 56,
+  50, 62, 64, 55, 64, 62, 36, 64, 64, 28, 28, 58, 28, 98, 64, 62,
+  64, 64, 42, 53, 40, 64, 60, 82, 60, 60, 53, 64, 34, 64, 84,
+]
+
+const bold_widths: [Int; 95] = [
+  35, 46, 53, 84, 70, 101, 88, 31, 46, 46, 53, 84, 38, 42, 38, 37,
+  70, 70, 70, 70, 70, 70, 70, 70, 70, 70, 40, 40, 84, 84, 84, 62,
+  100, 78, 77, 74, 84, 69, 69, 83, 84, 38, 56, 78, 64, 100, 84, 86,
+  74, 86, 78, 73, 69, 82, 78, 111, 78, 73, 73, 46, 37, 46, 84, 56,
+  50, 68, 72, 60, 72, 68, 44, 72, 72, 35, 35, 67, 35, 105, 72, 69,
+  72, 72, 50, 60, 48, 72, 66, 93, 65, 66, 59, 72, 37, 72, 84,
+]
+
+// Beyond ASCII, a letter counts as the widest of its kind.
+fn letter_width(letter: Char, weight: Weight) -> Int {
+  match Int(letter) {
+    32..=126 => (if weight is :bold { bold_widths } else { regular_widths })[Int(letter) - 32]
+    // An accent can stick out, as on an ľ.
+    0x300..=0x36f => 14
+    // Curly quotes.
+    0x2018..=0x201f => 66
+    // Other Latin letters, dashes and common signs.
+    0xa0..=0x17f | 0x2010..=0x2027 | 0x20ac => 117
+    // Greek and Cyrillic.
+    0x370..=0x52f => 141
+    // These signs are as wide as whole words.
+    0xbf3..=0xbfa | 0x102a | 0x2e3a | 0x2e3b | 0xa9c1..=0xa9c5 | 0xfdfa..=0xfdfd => 1200
+    0x12000..=0x1254f => 1200
+    else => if unicode.char_width(letter) == 2 { 140 } else { 202 }
+  }
+}
+
+// Returns a width that the words won't exceed, in the same units as `type_size`.
+pub fn width(words: Str, type_size: Int, weight: Weight = :regular) -> Int {
+  hundredths = unicode.nfd(words).char_list().sum(letter => letter_width(letter, weight))
+
+  // The extra 2% is for kerning, and for a viewer that rounds each letter's width.
+  (hundredths * type_size * 102).ceil_div(100 * 100)
+}
+
+// Breaks the words into lines at their spaces. A word that's wider than `room` gets its own line.
+pub fn wrapped(words: Str, type_size: Int, room: Int) -> List<Text> {
+  wrapping.at_spaces(words, F64(room), word => F64(width(word, type_size)))
+}
+
+// Whether a letter has so many accents that they could reach the line above or below.
+pub fn has_piled_accents(words: Str) -> Bool {
+  var pile = 0
+  for letter in unicode.nfd(words).chars {
+    is_accent = unicode.category(letter) is :nonspacing_mark | :enclosing_mark
+    if is_accent { pile += 1 } else if not unicode.is_default_ignorable(letter) { pile = 0 }
+    if pile > 2 { return true }
+  }
+
+  false
+}

@@ -1,0 +1,24 @@
+import ./sheet { Font, width_of }
+
+test "no letter is wider than it's taken to be, in either font" {
+  weight = each(Weight.all)
+  font = each(Font.all)
+  for letter in "ABCDEFGHIJKLMNOPQRSTUVWXYZabcdefghijklmnopqrstuvwxyz0123456789 ,.:;'\"’()&<>-!?/ëñÉ".chars {
+    words = "{letter}".repeat(10)
+
+    // The tests' own widths for DejaVu Sans are rounded up by as much as 2 in 100.
+    expect F64(width(words, 100, weight) + 10) >= width_of(words, 100.0, font, weight is :bold)
+  }
+}
+
+expect width("Zoë", 29) == width("Zoe\u{308}", 29)
+
+test "wrapping keeps every word, and only a lone word is too wide" (words: Text, room: u8) {
+  lines = wrapped(words, 10, room)
+  expect lines.join(" ").words().list() == words.words().list()
+  for line in lines { expect width(line, 10) <= room or not line.contains(" ") }
+}
+
+expect not has_piled_accents("Nguyễn Désiré")
+expect has_piled_accents("e\u{301}\u{301}\u{301}")
+expect has_piled_accents("é\u{301}\u{200d}\u{301}")
