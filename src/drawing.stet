@@ -17,16 +17,36 @@ const yard_colors: [Str; max_side] = [
   "#d6fae6", "#cfc5d6",
 ]
 
-// Draws the yards, with the top left corner at the origin, and numbers the rows and columns.
-pub fn grid(board: Board) -> Html {
-  width = board.side * cell_size
-  var squares = List<Html>(), labels = List<Html>()
+pub fn yard_color(yard: Index) -> Str { yard_colors[yard] }
+
+// Draws the yards, with the top left corner at the origin. Each cell is `square` units wide.
+pub fn yards(board: Board, square: Int, heavy_width: Int) -> Html {
+  width = board.side * square
+  var squares = List<Html>()
   for cell in board.cells() {
     squares.push("""
-      <rect x="{cell.column * cell_size}" y="{cell.row * cell_size}" width="{cell_size}" height="{cell_size}" fill="{yard_colors[board.yard_of(cell)]}"/>
+      <rect x="{cell.column * square}" y="{cell.row * square}" width="{square}" height="{square}" fill="{yard_color(board.yard_of(cell))}"/>
 
       """)
   }
+
+  // These are one path, since separate lines show bumps where their ends overlap.
+  var heavy = "M0 0H{width}V{width}H0Z"
+  for fence in fences.between_yards(board) {
+    direction = if fence.is_upright { "v" } else { "h" }
+    heavy.add(" M{fence.x * square},{fence.y * square}{direction}{square}")
+  }
+
+  """
+    <g stroke="#666" stroke-width="{heavy_width / 5}">
+    {squares}</g>
+    <path stroke="#000" stroke-width="{heavy_width}" stroke-linecap="square" fill="none" d="{heavy}"/>
+    """
+}
+
+// Draws the yards with their letters, and numbers the rows and columns.
+pub fn grid(board: Board) -> Html {
+  var labels = List<Html>()
 
   // A larger grid is scaled down further, so its numbers start out larger.
   number_size = board.side * 3 / 2
@@ -41,17 +61,8 @@ pub fn grid(board: Board) -> Html {
       """)
   }
 
-  // These are one path, since separate lines show bumps where their ends overlap.
-  var heavy = "M0 0H{width}V{width}H0Z"
-  for fence in fences.between_yards(board) {
-    direction = if fence.is_upright { "v" } else { "h" }
-    heavy.add(" M{fence.x * cell_size},{fence.y * cell_size}{direction}{cell_size}")
-  }
-
   """
-    <g stroke="#666" stroke-width="1">
-    {squares}</g>
-    <path stroke="#000" stroke-width="{heavy_line}" stroke-linecap="square" fill="none" d="{heavy}"/>
+    {yards(board, cell_size, heavy_line)}
     <g font-size="14" fill="#333">
     {labels}</g>
     """
@@ -93,6 +104,14 @@ pub fn solution(puzzle: Puzzle) -> Html {
     <g text-anchor="middle">
     {marks}</g>
     """
+}
+
+// Draws just the dogs, each in the middle of its cell.
+pub fn dogs(puzzle: Puzzle) -> Html {
+  Html.join(puzzle.dogs.map(spot => {
+    (x, y) = center_of(spot)
+    dog(x, y, glance_away(spot, puzzle.dogs), puzzle.board.yard_of(spot))
+  }))
 }
 
 fn center_of(cell: Cell) -> (Int, Int) {

@@ -4,7 +4,7 @@ import ./deduction { Confinement, Deduction, Group }
 import ./layout { Layout }
 import ./maker
 import ./samples { drawn }
-import ./sheet { Area, Font, Sheet }
+import ./sheet { Area, Font, Sheet, gray_of }
 import ./solver { Grade, Step }
 
 // Rebuilds the yards from the heavy lines alone, as someone with a photocopy would.
@@ -132,12 +132,6 @@ fn expect_on_the_paper(sheet: Sheet) {
       expect not sheet.dogs.any(dog => dog.overlaps(label.area))
     }
   }
-}
-
-// Returns how light a color such as #ffd0a1 is in gray, from 0 for black to 255 for white.
-fn gray_of(color: Str) -> Int {
-  rgb = color.trim_prefix("#").parse_digits(16) else panic("{color} isn't a color")
-  (299 * (rgb / 65_536) + 587 * (rgb / 256 % 256) + 114 * (rgb % 256)) / 1000
 }
 
 // The heavy lines are black, on top of pale squares, and can't be taken for the squares' own edges.

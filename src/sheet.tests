@@ -12,11 +12,12 @@ pub fn Area.overlaps(self, other: Area) -> Bool {
   @left < other.right and other.left < @right and @top < other.bottom and other.top < @bottom
 }
 
-pub data Label { words: Text, area: Area, color: Text }
+pub data Label { words: Text, area: Area, color: Text, type_size: F64 }
 
 // How a square of the grid, or the path of its heavy lines, is painted.
-pub data Coat { is_square: Bool, fill: Text, stroke: Text, stroke_width: F64 }
+pub data Coat { is_square: Bool, fill: Text, stroke: Text, stroke_width: F64, path: Text = "" }
 
+// If the paper is sized in millimeters, all lengths are in tenths of one.
 // `badges` are the black circles. Each of `coats` is painted over those before it.
 pub data Sheet {
   paper: Area,
@@ -52,8 +53,8 @@ data Style {
 pub fn Sheet.read(svg: Str, font: Font) -> Sheet {
   source = svg.replace("</g><", "</g>\n<")
   tags = source.lines()
-  width = number_in(tags[0], "width")
-  height = number_in(tags[0], "height")
+  width = length_in(tags[0], "width")
+  height = length_in(tags[0], "height")
   expect attribute(tags[0], "xmlns") == "http://www.w3.org/2000/svg"
   expect attribute(tags[0], "viewBox") == "0 0 {width} {height}"
 
@@ -73,7 +74,7 @@ pub fn Sheet.read(svg: Str, font: Font) -> Sheet {
       sheet.squares.push(style.area(x, y, number_in(tag, "width"), number_in(tag, "height")))
       sheet.coats.push(style.coat(is_square: true))
     } else if attribute(tag, "d") is some(path) and path.starts_with("M0 0H") {
-      sheet.coats.push(style.coat(is_square: false))
+      sheet.coats.push(Coat { ..style.coat(is_square: false), path })
     } else if tag.starts_with("<circle ") and style.fill == "#000" {
       (x, y, radius) = (number_in(tag, "cx"), number_in(tag, "cy"), number_in(tag, "r"))
       sheet.badges.push(style.area(x - radius, y - radius, 2.0 * radius, 2.0 * radius))
@@ -136,7 +137,12 @@ fn Style.label(self, tag: Str) -> Label {
 
   // Letters reach about three quarters of the font's size above their line, and a fifth below.
   top = number_in(tag, "y") - 0.75 * @font_size
-  Label { words, area: @area(left, top, width, 0.95 * @font_size), color: @fill }
+  Label {
+    words,
+    area: @area(left, top, width, 0.95 * @font_size),
+    color: @fill,
+    type_size: @font_size * @scale,
+  }
 }
 
 // These are the letters' widths, in thousandths of the font's size.
@@ -258,4 +264,15 @@ fn number(text: Str) -> F64 { text.to_float() else panic("{text} isn't a number"
 
 fn number_in(tag: Str, name: Str) -> F64 {
   number(attribute(tag, name) else panic("no {name} in {tag}"))
+}
+
+fn length_in(tag: Str, name: Str) -> F64 {
+  length = attribute(tag, name) else panic("no {name} in {tag}")
+  if length.strip_suffix("mm") is some(mm) { (number(mm) * 10.0).round() } else { number(length) }
+}
+
+// Returns how light a color such as #ffd0a1 is in gray, from 0 for black to 255 for white.
+pub fn gray_of(color: Str) -> Int {
+  rgb = color.trim_prefix("#").parse_digits(16) else panic("{color} isn't a color")
+  (299 * (rgb / 65_536) + 587 * (rgb / 256 % 256) + 114 * (rgb % 256)) / 1000
 }

@@ -1,0 +1,83 @@
+// What has to be true of a page or a strip on paper. Lengths are in tenths of a millimeter.
+import ./board { Board, Cell }
+import ./sheet { Area, Coat, Sheet, gray_of }
+
+// One of a sheet's grids. `squares` are in reading order.
+pub data Grid { side: Int, squares: List<Area>, heavy: Coat }
+
+pub fn Grid.square(self, cell: Cell) -> Area { @squares[cell.row * @side + cell.column] }
+
+pub fn Grid.area(self) -> Area {
+  last = @squares[@squares.size - 1]
+  Area { ..@squares[0], right: last.right, bottom: last.bottom }
+}
+
+pub fn grown(area: Area, by: F64) -> Area {
+  Area {
+    left: area.left - by,
+    top: area.top - by,
+    right: area.right + by,
+    bottom: area.bottom + by,
+  }
+}
+
+// Also checks that each has pale squares under black lines, which are at least 0.5 mm wide and
+// can't be taken for the squares' own edges.
+pub fn grids_of(sheet: Sheet) -> List<Grid> {
+  var grids = List<Grid>(), first = 0
+  for at, heavy in sheet.coats {
+    if heavy.is_square { continue }
+    expect heavy.stroke == "#000" and heavy.fill == "none" and heavy.stroke_width >= 5.0
+    for coat in sheet.coats[first..at] {
+      expect gray_of(coat.fill) >= 192
+      expect 0.0 < 4.0 * coat.stroke_width <= heavy.stroke_width
+    }
+
+    squares = copy sheet.squares[first - grids.size..at - grids.size]
+    grids.push(Grid { side: squares.size.isqrt(), squares, heavy })
+    first = at + 1
+  }
+
+  expect first == sheet.coats.size
+  grids
+}
+
+// There's a heavy line around the grid, and between two squares just when their yards differ.
+pub fn Grid.expect_yards_of(self, board: Board) {
+  expect @squares.size == board.side * board.side
+  size = @squares[0].right - @squares[0].left
+  whole = size * F64(board.side)
+  expect @heavy.path.starts_with("M0 0H{whole}V{whole}H0Z")
+  strokes = Set.of(@heavy.path.words().map(word => "{word}"))
+  for cell in board.cells() {
+    for next in board.neighbors(cell) {
+      square = @square(Cell { row: max(cell.row, next.row), column: max(cell.column, next.column) })
+      corner = "M{square.left - @squares[0].left},{square.top - @squares[0].top}"
+      stroke = if cell.row == next.row { "{corner}v{size}" } else { "{corner}h{size}" }
+      expect strokes.has(stroke) == (board.yard_of(cell) != board.yard_of(next))
+    }
+  }
+}
+
+// Everything is inside the margin, all type is black and at least 8 points, and no words run into
+// others, into a heavy line or into a dog.
+pub fn expect_legible(sheet: Sheet, margin: F64) {
+  printable = grown(sheet.paper, -margin)
+  grids = grids_of(sheet)
+  frames = grids.map(grid => grown(grid.area(), grid.heavy.stroke_width / 2.0))
+  expect sheet.dogs.all(dog => printable.holds(dog))
+  for at, frame in frames {
+    expect printable.holds(frame) and not frames[..at].any(other => other.overlaps(frame))
+  }
+
+  for at, label in sheet.labels {
+    expect printable.holds(label.area)
+    expect label.type_size >= 8.0 * 254.0 / 72.0 and label.color == "#000"
+    expect sheet.labels[..at].first_where(other => other.area.overlaps(label.area)) is none
+    expect not sheet.dogs.any(dog => dog.overlaps(label.area))
+    if frames.find_where(frame => frame.overlaps(label.area)) is some(index) {
+      inked = grown(label.area, grids[index].heavy.stroke_width / 2.0)
+      expect grids[index].squares.any(square => square.holds(inked))
+    }
+  }
+}

@@ -1,0 +1,66 @@
+// Lays out the strip of answers for the back page. Lengths are in tenths of a millimeter.
+import markup
+import ./drawing { cell_size }
+import ./lettering
+import ./lineup { Entry }
+import ./press { Style, line_height, smallest_type }
+import ./puzzle { Puzzle }
+import ./wording
+
+const width = 1850
+const height = 700
+const margin = 30
+const gap = 40
+const heavy_line = 6
+const heading_size = 40
+
+pub fn answers(entries: [Entry]) -> Text {
+  require not entries.is_empty()
+
+  body = if entries is [only] { beside_its_words(only) } else { in_a_row(entries) }
+  press.document(width, height, "The answers", body)
+}
+
+// A lone puzzle may have many squares, so it gets the strip's whole height.
+fn beside_its_words(entry: Entry) -> Html {
+  room = height - 2 * margin
+  center = (width - margin - room) / 2
+  heading = Style { size: 54, weight: :bold, anchor: :middle }
+  Html.join([
+    press.lines(center, 230, heading, [wording.title, "The answer"]),
+    press.line(center, 400, Style { size: 36, anchor: :middle }, entry.caption()),
+    answer(entry.puzzle, width - margin - room / 2, margin, room),
+  ])
+}
+
+fn in_a_row(entries: [Entry]) -> Html {
+  slot = (width - 2 * margin) / entries.size
+  captions = entries.map(entry => lettering.wrapped(entry.caption(), smallest_type, slot - gap))
+  caption_lines = captions.map(rows => rows.size).max() else panic("there's a puzzle")
+  caption_height = caption_lines * line_height(smallest_type) + gap / 2
+  heading_height = line_height(heading_size) + gap / 2
+  spare = height - 2 * margin - heading_height - caption_height
+  room = min(slot - gap, spare)
+  top = margin + (spare - room) / 2
+
+  heading = Style { size: heading_size, weight: :bold, anchor: :middle }
+  var parts: List<Html> = [press.line(width / 2, top, heading, "{wording.title}: the answers")]
+  for at, entry in entries {
+    center = margin + at * slot + slot / 2
+    caption = Style { size: smallest_type, anchor: :middle }
+    parts.push(press.lines(center, top + heading_height, caption, captions[at]))
+    parts.push(answer(entry.puzzle, center, top + heading_height + caption_height, room))
+  }
+
+  Html.join(parts)
+}
+
+// Draws the yards and their dogs, at most `room` wide.
+fn answer(puzzle: Puzzle, center: Int, top: Int, room: Int) -> Html {
+  square = room / puzzle.board.side
+  left = center - square * puzzle.board.side / 2
+  Html.join([
+    press.placed(left, top, drawing.yards(puzzle.board, square, heavy_line)),
+    press.placed(left, top, drawing.dogs(puzzle), F64(square) / F64(cell_size)),
+  ])
+}
