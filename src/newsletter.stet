@@ -1,0 +1,120 @@
+// Lays out the newsletter's puzzle page. Lengths are in tenths of a millimeter.
+import markup
+import ./board { Board }
+import ./drawing
+import ./press { Style, line_height, smallest_type }
+import ./request { Paper }
+import ./wording
+
+// This is a little over 12 mm, for the letters that lean out of their places.
+const margin = 125
+const gap = 45
+const heavy_line = 10
+
+const title_size = 76
+const rule_size = 36
+
+const rules: List<Text> = [
+  "Place one shy dog in each row, each column and each fenced yard.",
+  "No two dogs may touch, not even at a corner. You never need to guess.",
+]
+
+const header_height = line_height(title_size) + 10 + rules.size * line_height(rule_size)
+
+const caption_size = 32
+const number_size = 30
+
+// A grid's numbers are this far from it.
+const number_gap = 14
+
+// A grid leaves this much at each side for the rows' numbers, and above for its caption and the
+// columns' numbers.
+const beside_grid = 55
+const above_grid = line_height(caption_size) + 10 + line_height(number_size) + number_gap
+
+// This has the board and not the Puzzle, so the page has no answer to give away.
+pub data Grid { board: Board, caption: Text }
+
+// The grids go in rows of `across`, and each is at most `room` wide.
+data Plan { across: Int, rows: Int, room: Int }
+
+pub fn page(paper: Paper, grids: [Grid]) -> Text {
+  require not grids.is_empty()
+
+  body = Html.join([header(paper), puzzles(paper, grids, height_below_header(paper))])
+  press.document(paper.width, paper.height, "The puzzle page", body)
+}
+
+fn printable_width(paper: Paper) -> Int { paper.width - 2 * margin }
+
+fn height_below_header(paper: Paper) -> Int { paper.height - 2 * margin - header_height }
+
+// Puts the grids in one column or two, whichever makes them larger.
+fn plan(paper: Paper, count: Int, height: Int) -> Plan {
+  plans = [1, 2].map(across => {
+    rows = count.ceil_div(across)
+    room_across = printable_width(paper) / across - 2 * beside_grid
+    room_down = (height - (rows + 1) * gap) / rows - above_grid
+    Plan { across, rows, room: min(room_across, room_down) }
+  })
+
+  plans.max_by(each_plan => each_plan.room) else panic("there are two plans")
+}
+
+fn header(paper: Paper) -> Html {
+  center = paper.width / 2
+  title = Style { size: title_size, weight: :bold, anchor: :middle }
+  rules_top = margin + header_height - rules.size * line_height(rule_size)
+  Html.join([
+    press.line(center, margin, title, wording.title),
+    press.placed(center - 770, margin + 52, drawing.dog(0, 0, :left, 1), 2.5),
+    press.placed(center + 770, margin + 52, drawing.dog(0, 0, :right, 0), 2.5),
+    press.lines(center, rules_top, Style { size: rule_size, anchor: :middle }, rules),
+  ])
+}
+
+// Spreads the grids evenly over `height` below the header.
+fn puzzles(paper: Paper, grids: [Grid], height: Int) -> Html {
+  Plan { across, rows, room } = plan(paper, grids.size, height)
+  slot = printable_width(paper) / across
+  space = (height - rows * (above_grid + room)) / (rows + 1)
+  var parts = List<Html>(), top = margin + header_height + space
+  for row in grids.chunks(across) {
+    left = (paper.width - row.size * slot) / 2
+    for at, grid in row {
+      parts.push(puzzle(grid, left + at * slot + slot / 2, top, room))
+    }
+
+    top += above_grid + room + space
+  }
+
+  Html.join(parts)
+}
+
+fn puzzle(grid: Grid, center: Int, top: Int, room: Int) -> Html {
+  board = grid.board
+  square = room / board.side
+  (x, y) = (center - square * board.side / 2, top + above_grid)
+  caption = Style { size: caption_size, weight: :bold, anchor: :middle }
+  letter = Style { size: max(square / 5, smallest_type), weight: :bold }
+  var parts: List<Html> = [
+    press.line(center, top, caption, grid.caption),
+    press.placed(x, y, drawing.yards(board, square, heavy_line)),
+  ]
+
+  number_height = line_height(number_size)
+  for index in 0..board.side {
+    middle = index * square + square / 2
+    number = "{index + 1}"
+    above = Style { size: number_size, anchor: :middle }
+    beside = Style { size: number_size, anchor: :end }
+    parts.push(press.line(x + middle, y - number_gap - number_height, above, number))
+    parts.push(press.line(x - number_gap, y + middle - number_height / 2, beside, number))
+
+    first = board.cells_of(index).first() else panic("every yard has a cell")
+    (left, upper) = (x + first.column * square, y + first.row * square)
+    parts.push(press.line(left + 12, upper + 6, letter, wording.yard_letter(index)))
+  }
+
+  Html.join(parts)
+}
