@@ -1,15 +1,18 @@
 // Lays out the newsletter's puzzle page. Lengths are in tenths of a millimeter.
 import markup
-import ./board { Board }
+import ./board { Board, Side }
 import ./drawing
 import ./press { Style, line_height, smallest_type }
-import ./request { Paper }
+import ./request { Dog, Fault, Paper }
+import ./roster { Roster }
 import ./wording
 
 // This is a little over 12 mm, for the letters that lean out of their places.
 const margin = 125
 const gap = 45
 const heavy_line = 10
+const min_square = 80
+const roomy_square = 100
 
 const title_size = 76
 const rule_size = 36
@@ -38,11 +41,46 @@ pub data Grid { board: Board, caption: Text }
 // The grids go in rows of `across`, and each is at most `room` wide.
 data Plan { across: Int, rows: Int, room: Int }
 
-pub fn page(paper: Paper, grids: [Grid]) -> Text {
-  require not grids.is_empty()
+// Fails if there's no room for the dogs' words.
+pub fn page(paper: Paper, grids: [Grid], dogs: [Dog]) -> Text {
+  side = grids.map(grid => grid.board.side).max() else panic("a page has a puzzle")
+  list = fitted_roster(paper, grids.size, side, dogs) else {
+    at = find_first_without_room(paper, grids.size, side, dogs)
+    fail Fault { line: dogs[at].line, problem: "there's no room on the page for this dog's words" }
+  }
 
-  body = Html.join([header(paper), puzzles(paper, grids, height_below_header(paper))])
+  body = Html.join([
+    header(paper),
+    puzzles(paper, grids, height_below_header(paper) - list.height),
+    press.placed(margin, paper.height - margin - list.height, list.picture),
+  ])
   press.document(paper.width, paper.height, "The puzzle page", body)
+}
+
+// Chooses how to list the dogs below `count` grids, of which the largest has this side. Roomy
+// squares matter most, then large type, and then larger grids.
+fn fitted_roster(paper: Paper, count: Int, side: Side, dogs: [Dog]) -> Roster? {
+  roster.choices(dogs, printable_width(paper))
+    .filter(list => square_above(list, paper, count, side) >= min_square)
+    .max_by(
+      list => (
+        min(square_above(list, paper, count, side), roomy_square),
+        list.type_size,
+        -list.height,
+      )
+    )
+}
+
+fn square_above(list: Roster, paper: Paper, count: Int, side: Side) -> Int {
+  plan(paper, count, height_below_header(paper) - list.height).room / side
+}
+
+fn find_first_without_room(paper: Paper, count: Int, side: Side, dogs: [Dog]) -> Int {
+  for at in 0..dogs.size {
+    if fitted_roster(paper, count, side, dogs[..at + 1]) is none { return at }
+  }
+
+  panic("the puzzles fit by themselves")
 }
 
 fn printable_width(paper: Paper) -> Int { paper.width - 2 * margin }

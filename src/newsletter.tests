@@ -69,19 +69,19 @@ fn expect_finished(sheet: Sheet, grids: [Grid]) {
 }
 
 test "the page is exactly one upright sheet" {
-  expect page(:a4, grids_with([6])).contains("width=\"210mm\" height=\"297mm\"")
-  expect page(:letter, grids_with([6])).contains("width=\"215.9mm\" height=\"279.4mm\"")
+  expect page(:a4, grids_with([6]), []).contains("width=\"210mm\" height=\"297mm\"")
+  expect page(:letter, grids_with([6]), []).contains("width=\"215.9mm\" height=\"279.4mm\"")
 }
 
 test "a page of one puzzle has all its parts, at every size" {
   grids = grids_with([each(4..=16)])
-  expect_finished(Sheet.read(page(each(Paper.all), grids), each(Font.all)), grids)
+  expect_finished(Sheet.read(page(each(Paper.all), grids, []), each(Font.all)), grids)
 }
 
 test "a page of several puzzles has all their parts, in order" {
   sides: List<Int> = each([4, 4], [6, 8], [9, 4, 7], [9, 9, 9, 9], [4, 9, 5, 6])
   grids = grids_with(sides)
-  expect_finished(Sheet.read(page(each(Paper.all), grids), each(Font.all)), grids)
+  expect_finished(Sheet.read(page(each(Paper.all), grids, []), each(Font.all)), grids)
 }
 
 fn first_grid_width(svg: Str) -> F64 {
@@ -91,7 +91,106 @@ fn first_grid_width(svg: Str) -> F64 {
 
 test "the grids are larger where there's room" {
   paper = each(Paper.all)
-  expect first_grid_width(page(paper, grids_with([6]))) > 1700.0
-  expect first_grid_width(page(paper, grids_with([6, 6]))) > 950.0
-  expect first_grid_width(page(paper, grids_with([6, 6, 6, 6]))) > 800.0
+  expect first_grid_width(page(paper, grids_with([6]), [])) > 1700.0
+  expect first_grid_width(page(paper, grids_with([6, 6]), [])) > 950.0
+  expect first_grid_width(page(paper, grids_with([6, 6, 6, 6]), [])) > 800.0
+}
+
+fn dogs_of(words: [(Text, Text)]) -> List<Dog> {
+  List.filled_by(words.size, at => Dog { line: at + 1, name: words[at].0, note: words[at].1 })
+}
+
+// Below the grids, each dog's letter, name and note come in order, and the letter is by the name.
+fn expect_listed(sheet: Sheet, dogs: [Dog]) {
+  grids_end = grids_of(sheet).map(grid => grid.area().bottom).max() else panic("there's no grid")
+  labels = sheet.labels.filter(label => label.area.top > grids_end)
+  var at = 1
+  for yard, dog in dogs {
+    (letter, name) = (labels[at], labels[at + 1])
+    expect letter.words == "{Char('A' + u8(yard))}" and name.words == dog.name
+    expect letter.area.top == name.area.top and 0.0 < name.area.left - letter.area.right < 50.0
+    at += 2
+
+    var note = ""
+    while note.size < dog.note.size {
+      note.add(if note.is_empty() { labels[at].words } else { " {labels[at].words}" })
+      at += 1
+    }
+
+    expect note == dog.note
+  }
+
+  expect at == labels.size
+}
+
+fn expect_fits(paper: Paper, grids: [Grid], dogs: [Dog]) {
+  svg = page(paper, grids, dogs)
+  for font in Font.all {
+    sheet = Sheet.read(svg, font)
+    expect_finished(sheet, grids)
+    expect_listed(sheet, dogs)
+  }
+}
+
+test "the dogs are listed after the puzzles" {
+  dogs = dogs_of([
+    ("Zoë", "terrier"),
+    ("Mac & Cheese", ""),
+    ("Señor Désiré Waffles", "shepherd mix, 4 years, <25 kg, good with cats & kids: ask us"),
+    ("</text>", "\"O'Malley\""),
+    ("Bella", "the black one"),
+    ("Bella", "the brown one"),
+  ])
+  sides: List<Int> = each([6], [16], [6, 8], [4, 9, 5], [8, 8, 9, 4])
+  expect_fits(each(Paper.all), grids_with(sides), dogs[..each(1, 2, 6)])
+}
+
+test "the fullest pages have room for the longest ordinary English, even in capitals" {
+  words: (Text, Text) = each(
+    ("Madame Wigglesworths", "warm, mellow mama who wows women and men, welcomes a new home"[..60]),
+    ("MADAME WIGGLESWORTHS", "WARM, MELLOW MAMA WHO WOWS WOMEN AND MEN, WELCOMES A NEW HOME"[..60]),
+    ("Bartholomew-Maxwell’", "www.example.org/adoption/meadowbrook-commonwealth/wigglebums"),
+  )
+  sides: List<Int> = each([16], [15], [9, 9], [9, 9, 9], [9, 9, 9, 9])
+  expect_fits(each(Paper.all), grids_with(sides), dogs_of(List.filled(sides[0], words)))
+}
+
+test "words that can't fit are refused, at the first dog there's no room for" {
+  grids = grids_with([16])
+  widest = dogs_of(List.filled(16, ("W".repeat(20), "W".repeat(60))))
+  expect_fits(:letter, grids, widest[..9])
+  expect page(:letter, grids, widest) fails Fault { line: some(10), .. }
+
+  too_wide = dogs_of([("Rex", ""), ("Pip", "\u{fdfd}".repeat(60)), ("Tank", "")])
+  expect page(:a4, grids_with([4]), too_wide) fails Fault { line: some(2), .. }
+}
+
+fn random_words(edit rng: random.Rng, letters: Str, max_size: Int) -> Text {
+  var words = ""
+  for _ in 0..1 + rng.below(max_size) { words.push(letters[rng.below(letters.size)]) }
+  words.words().list().join(" ")
+}
+
+test "whatever the words, a page is legible or is refused" (seed: u32, paper: Paper) {
+  set_time_limit(120s)
+  var rng = random.new(seed)
+  count = 1 + rng.below(4)
+  sides = List.filled_by(count, _ => (if count == 1 { 16 } else { 9 }) - rng.below(6))
+  letters = ["WWWWMMm ", "WM", "il. ", "Wabcdefgh&<  "][rng.below(4)]
+  words = List.filled_by(
+    1 + rng.below(sides[0]),
+    _ => ("M{random_words(edit rng, letters, 19)}", random_words(edit rng, letters, 60)),
+  )
+  expect_fits(paper, grids_with(sides), dogs_of(words)) catch Fault(_) {
+    // Only the widest letters can be too much.
+    expect letters.starts_with("WW") or letters == "WM"
+  }
+}
+
+test "the dogs' type is larger where there's room, and the grids give way to a long list" {
+  dogs = dogs_of(List.filled(9, ("Bella", "a beagle of four years, who loves laps and long walks")))
+  roomy = Sheet.read(page(:a4, grids_with([9]), dogs[..2]), :helvetica)
+  expect roomy.labels.last()?.type_size == 38.0
+  expect first_grid_width(page(:letter, grids_with([9]), dogs))
+    < first_grid_width(page(:letter, grids_with([9]), []))
 }
