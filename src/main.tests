@@ -1,5 +1,7 @@
 // These tests run the real main on a simulated machine.
 import server/scenarios { CommandResult, check_concurrent, read_file, run_command, write_file }
+import ./newsletter
+import ./strip
 
 fn with_tool(scene: fn()) {
   scenarios.run(main, autostart: false, files: [("taken", "")], scene)
@@ -107,4 +109,184 @@ test "running the same options again replaces that puzzle's files" with scenario
 
 test "two runs can share a folder" with scenarios {
   with_tool(() => check_concurrent(small_request, "out --size 4 --grade easy --seed {each(1, 2)}"))
+}
+
+test "a page of two puzzles and two dogs" with scenarios {
+  with_tool(() => {
+    write_file(
+      "march.txt",
+      [
+        "paper: letter\n",
+        "puzzle: 6 easy 42\n",
+        "puzzle: 8 hard 7\n",
+        "dog: Bella, beagle, loves laps\n",
+        "dog: Buddy\n",
+      ].join(""),
+    )
+    expect run_command("out --page march.txt") == CommandResult {
+      stdout: """
+        6 by 6, easy, no. 42
+        Grade: easy. It takes 8 steps, and each looks at just one yard, row or column.
+        8 by 8, hard, no. 7
+        Grade: hard. It takes 18 steps, and at least one looks at several yards, rows or columns together.
+        Yard A: Bella
+        Yard B: Buddy
+        Saved march-6x6-easy-42-key.txt
+        Saved march-6x6-easy-42-key.svg
+        Saved march-8x8-hard-7-key.txt
+        Saved march-8x8-hard-7-key.svg
+        Saved march-answers.svg
+        Saved march-page.svg
+
+        """,
+    }
+  })
+}
+
+test "a page of the largest puzzle, named after a file in a folder" with scenarios {
+  with_tool(() => {
+    write_file("issues/2027.04.txt", "puzzle: 16 medium 3")
+    expect run_command("out --page issues/2027.04.txt") == CommandResult {
+      stdout: """
+        16 by 16, medium, no. 3
+        Grade: medium. It takes 26 steps, and at least one asks where a dog would crowd out another.
+        Saved 2027.04-16x16-medium-3-key.txt
+        Saved 2027.04-16x16-medium-3-key.svg
+        Saved 2027.04-answers.svg
+        Saved 2027.04-page.svg
+
+        """,
+    }
+  })
+}
+
+test "a page of four puzzles and nine dogs, from an untidy file" with scenarios {
+  with_tool(() => {
+    write_file(
+      "may.txt",
+      [
+        "\u{feff}dog:  Zoë , terrier\r\n",
+        "puzzle: 8 easy 7\r\n",
+        "\r\n",
+        "  puzzle :  8 medium 7  \r\n",
+        "dog: Mac & Cheese\r\n",
+        "dog: Señor Désiré Waffles, shepherd mix, 4 years, <25 kg, good with cats & kids: ask us\r\n",
+        "paper: letter\r\n",
+        "puzzle: 9 hard 18446744073709551615\r\n",
+        "dog: Bella, the black one\r\n",
+        "dog: Bella, the brown one\r\n",
+        "puzzle: 4 easy 0\r\n",
+        "dog: Rex,\r\n",
+        "dog: O'Malley\r\n",
+        "dog: Pip\r\n",
+        "dog: Tank, small\r\n",
+      ].join(""),
+    )
+    expect run_command("out --page may.txt") == CommandResult {
+      stdout: """
+        8 by 8, easy, no. 7
+        Grade: easy. It takes 10 steps, and each looks at just one yard, row or column.
+        8 by 8, medium, no. 7
+        Grade: medium. It takes 13 steps, and at least one asks where a dog would crowd out another.
+        9 by 9, hard, no. 18446744073709551615
+        Grade: hard. It takes 22 steps, and at least one looks at several yards, rows or columns together.
+        4 by 4, easy, no. 0
+        Grade: easy. It takes 6 steps, and each looks at just one yard, row or column.
+        Yard A: Zoë
+        Yard B: Mac & Cheese
+        Yard C: Señor Désiré Waffles
+        Yard D: Bella
+        Yard E: Bella
+        Yard F: Rex
+        Yard G: O'Malley
+        Yard H: Pip
+        Yard I: Tank
+        Saved may-8x8-easy-7-key.txt
+        Saved may-8x8-easy-7-key.svg
+        Saved may-8x8-medium-7-key.txt
+        Saved may-8x8-medium-7-key.svg
+        Saved may-9x9-hard-18446744073709551615-key.txt
+        Saved may-9x9-hard-18446744073709551615-key.svg
+        Saved may-4x4-easy-0-key.txt
+        Saved may-4x4-easy-0-key.svg
+        Saved may-answers.svg
+        Saved may-page.svg
+
+        """,
+    }
+  })
+}
+
+test "each file has what its name says, with the puzzles that their numbers give alone"
+    with scenarios {
+  first = maker.make(6, :easy, 42) else panic("the search gave up")
+  second = maker.make(8, :hard, 7) else panic("the search gave up")
+  text = "paper: letter\npuzzle: 6 easy 42\npuzzle: 8 hard 7\ndog: Bella, beagle\ndog: Buddy"
+  asked = Request.read(text)
+  cast: wording.Cast = :listed(["Bella", "Buddy"])
+  grids = [
+    newsletter.Grid { board: first.board, caption: "6 by 6, easy, no. 42" },
+    newsletter.Grid { board: second.board, caption: "8 by 8, hard, no. 7" },
+  ]
+  entries = [
+    lineup.Entry { order: asked.orders[0], puzzle: first },
+    lineup.Entry { order: asked.orders[1], puzzle: second },
+  ]
+  with_tool(() => {
+    write_file("may", text)
+    expect run_command("out --page may").exit_code == 0
+    expect read_file("out/may-page.svg") == newsletter.page(:letter, grids, asked.dogs)
+    expect read_file("out/may-answers.svg") == strip.answers(entries)
+    for at, label in ["6x6-easy-42", "8x8-hard-7"] {
+      (puzzle, seed) = (entries[at].puzzle, entries[at].order.seed)
+      expect read_file("out/may-{label}-key.txt") == wording.key_text(puzzle, seed, cast)
+      expect read_file("out/may-{label}-key.svg") == pages.key_page(puzzle, grids[at].caption, cast)
+    }
+  })
+}
+
+fn file_count() -> Int {
+  var count = 0
+  scenarios.main_host().edit_disk(disk => { count = disk.files.size })
+  count
+}
+
+test "a file that breaks the rules is refused, and nothing is saved" with scenarios {
+  (text, message) = each(
+    ("puzzle: 8 easy 5\n\npuzzle: 8 medium 5\n", "line 3"),
+    ("puzzle: 5 easy 1\npuzzle: 5 easy 2\ndog: Bella\npuzzle: 5 easy 4\n", "line 4"),
+    (
+      "dog: Bella\ndog: Buddy\ndog: Rex\ndog: Pip\ndog: Tank\ndog: Moss\npuzzle: 4 easy 1\n",
+      "line 5",
+    ),
+    ("puzzle: 10 easy 1\npuzzle: 6 easy 42\n", "line 2"),
+    ("puzzle: 4 easy 1\ndog: {"\u{fdfd}".repeat(4)}", "line 2: this name is too wide"),
+    ("puzzle: 4 easy 1\ndog: Rex, {"\u{fdfd}".repeat(60)}", "line 2: there's no room"),
+    ("", "a page needs"),
+  )
+  with_tool(() => {
+    write_file("june.txt", text)
+    before = file_count()
+    result = run_command("out --page june.txt")
+    expect result.exit_code == 2 and result.stdout == "" and result.stderr.contains(message)
+    expect file_count() == before
+  })
+}
+
+test "--page can't be used with a puzzle's own options, even at their defaults" with scenarios {
+  with_tool(() => {
+    write_file("october.txt", "puzzle: 8 hard 7\n")
+    result = run_command("out --page october.txt {each("--size 8", "--grade medium", "--seed 1")}")
+    expect result.exit_code == 2 and result.stdout == "" and result.stderr.contains("--page")
+  })
+}
+
+test "a file that can't be read is reported" with scenarios {
+  name = each("missing.txt", "folder", "latin.txt")
+  with_tool(() => {
+    write_file("folder/inside", "")
+    write_file("latin.txt", concat(["puzzle: 4 easy 1\ndog: Zo", [u8(0xeb)]]))
+    result = run_command("out --page {name}")
+    expect result.exit_code == 1 and result.stdout == "" and result.stderr.contains(name)
+  })
 }

@@ -33,6 +33,11 @@ pub fn caption(puzzle: Puzzle, seed: u64) -> Text {
   "{puzzle.board.side} by {puzzle.board.side}, {puzzle.grade.name}, no. {seed}"
 }
 
+// Says the same, for a file's name.
+pub fn file_label(puzzle: Puzzle, seed: u64) -> Text {
+  "{puzzle.board.side}x{puzzle.board.side}-{puzzle.grade.name}-{seed}"
+}
+
 pub fn grade_line(puzzle: Puzzle) -> Text {
   "Grade: {puzzle.grade.name}. It takes {puzzle.steps.size} steps, and {puzzle.grade.needs}."
 }

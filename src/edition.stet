@@ -1,0 +1,59 @@
+// All that's saved for one newsletter page.
+import ./lineup { Lineup }
+import ./newsletter { Grid }
+import ./pages
+import ./request { Fault, Request }
+import ./strip
+import ./wording { Cast }
+
+pub data File { name: Text, contents: Text }
+
+// `companions` are the page's keys and then its answers. `summary` is the lines to print.
+pub data Edition { companions: List<File>, page: File, summary: List<Text> }
+
+// Each file's name starts with `name`.
+pub fn Edition.make(name: Str, request: Request) -> Edition {
+  if request.dogs.first_where(dog => not pages.has_room_for(dog.name)) is some(dog) {
+    fail Fault { line: dog.line, problem: "this name is too wide for the keys" }
+  }
+
+  entries = Lineup.make(request.orders).entries
+  grids = entries.map(entry => Grid { board: entry.puzzle.board, caption: entry.caption() })
+  page = File {
+    name: "{name}-page.svg",
+    contents: newsletter.page(request.paper, grids, request.dogs),
+  }
+
+  cast: Cast = :listed(request.dogs.map(dog => dog.name))
+  var companions = List<File>(), summary = List<Text>()
+  for entry in entries {
+    puzzle = entry.puzzle
+    stem = "{name}-{wording.file_label(puzzle, entry.order.seed)}"
+    companions.push(File {
+      name: "{stem}-key.txt",
+      contents: wording.key_text(puzzle, entry.order.seed, cast),
+    })
+
+    companions.push(File {
+      name: "{stem}-key.svg",
+      contents: pages.key_page(puzzle, entry.caption(), cast),
+    })
+
+    summary.push(entry.caption())
+    summary.push(wording.grade_line(puzzle))
+  }
+
+  companions.push(File { name: "{name}-answers.svg", contents: strip.answers(entries) })
+  for yard, dog in request.dogs { summary.push("Yard {wording.yard_letter(yard)}: {dog.name}") }
+  Edition { companions, page, summary }
+}
+
+// Returns a file's name without its folders or its last extension.
+pub fn name_of(path: Str) -> Str {
+  file = path.cut_last('/').1 else path
+  stem = file.cut_last('.').0
+  if stem.is_empty() { file } else { stem }
+}
+
+expect ["may", "a.b/may", "/a/2027.04.txt", "a/.may"].map(path => "{name_of(path)}")
+  == ["may", "may", "2027.04", ".may"]
