@@ -73,6 +73,11 @@ test "the page is exactly one upright sheet" {
   expect page(:letter, grids_with([6]), []).contains("width=\"215.9mm\" height=\"279.4mm\"")
 }
 
+test "a browser is told to print it on that sheet, with no margins of its own" {
+  (paper, size) = each((Paper.a4, "210mm 297mm"), (Paper.letter, "215.9mm 279.4mm"))
+  expect page(paper, grids_with([6]), []).contains("@page \{ size: {size}; margin: 0 }")
+}
+
 test "a page of one puzzle has all its parts, at every size" {
   grids = grids_with([each(4..=16)])
   expect_finished(Sheet.read(page(each(Paper.all), grids, []), each(Font.all)), grids)

@@ -40,13 +40,18 @@ pub fn placed(x: Int, y: Int, picture: Html, scale: F64 = 1.0) -> Html {
     """
 }
 
+// Without @page, a browser prints it inside margins of its own, and may run on to a second sheet.
 pub fn document(width: Int, height: Int, name: Str, body: Html) -> Text {
-  svg: Html = """
-    <svg xmlns="http://www.w3.org/2000/svg" width="{F64(width) / 10.0}mm" height="{F64(height) / 10.0}mm" viewBox="0 0 {width} {height}" font-family="Helvetica, Arial, sans-serif" text-rendering="geometricPrecision">
-    <title>{name}</title>
+  (width_mm, height_mm) = (F64(width) / 10.0, F64(height) / 10.0)
+  title: Html = "<title>{name}</title>"
+
+  // This is plain text, since Html can't have a style inside an svg. So add only numbers and Html.
+  """
+    <svg xmlns="http://www.w3.org/2000/svg" width="{width_mm}mm" height="{height_mm}mm" viewBox="0 0 {width} {height}" font-family="Helvetica, Arial, sans-serif" text-rendering="geometricPrecision">
+    {title.xml()}
+    <style>@page \{ size: {width_mm}mm {height_mm}mm; margin: 0 }</style>
     <rect width="{width}" height="{height}" fill="#fff"/>
-    {body}</svg>
+    {body.xml()}</svg>
 
     """
-  svg.xml()
 }
