@@ -20,7 +20,7 @@ const yard_colors: [Str; max_side] = [
 pub fn yard_color(yard: Index) -> Str { yard_colors[yard] }
 
 // Draws the yards, with the top left corner at the origin. Each cell is `square` units wide.
-pub fn yards(board: Board, square: Int, heavy_width: Int) -> Html {
+pub fn yards(board: Board, square: Int, heavy_width: Int, thin_width: F64) -> Html {
   width = board.side * square
   var squares = List<Html>()
   for cell in board.cells() {
@@ -38,7 +38,7 @@ pub fn yards(board: Board, square: Int, heavy_width: Int) -> Html {
   }
 
   """
-    <g stroke="#666" stroke-width="{heavy_width / 5}">
+    <g stroke="#666" stroke-width="{thin_width}">
     {squares}</g>
     <path stroke="#000" stroke-width="{heavy_width}" stroke-linecap="square" fill="none" d="{heavy}"/>
     """
@@ -62,7 +62,7 @@ pub fn grid(board: Board) -> Html {
   }
 
   """
-    {yards(board, cell_size, heavy_line)}
+    {yards(board, cell_size, heavy_line, 1.0)}
     <g font-size="14" fill="#333">
     {labels}</g>
     """

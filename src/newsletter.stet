@@ -11,6 +11,7 @@ import ./wording
 const margin = 125
 const gap = 45
 const heavy_line = 10
+const thin_line = 2.0
 const min_square = 80
 const roomy_square = 100
 
@@ -137,7 +138,7 @@ fn puzzle(grid: Grid, center: Int, top: Int, room: Int) -> Html {
   letter = Style { size: max(square / 5, smallest_type), weight: :bold }
   var parts: List<Html> = [
     press.line(center, top, caption, grid.caption),
-    press.placed(x, y, drawing.yards(board, square, heavy_line)),
+    press.placed(x, y, drawing.yards(board, square, heavy_line, thin_line)),
   ]
 
   number_height = line_height(number_size)

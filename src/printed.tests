@@ -22,7 +22,7 @@ pub fn grown(area: Area, by: F64) -> Area {
 }
 
 // Also checks that each has pale squares under black lines, which are at least 0.5 mm wide and
-// can't be taken for the squares' own edges.
+// can't be taken for the squares' own edges. Those are at least 0.15 mm, or a copy loses them.
 pub fn grids_of(sheet: Sheet) -> List<Grid> {
   var grids = List<Grid>(), first = 0
   for at, heavy in sheet.coats {
@@ -30,7 +30,7 @@ pub fn grids_of(sheet: Sheet) -> List<Grid> {
     expect heavy.stroke == "#000" and heavy.fill == "none" and heavy.stroke_width >= 5.0
     for coat in sheet.coats[first..at] {
       expect gray_of(coat.fill) >= 192
-      expect 0.0 < 4.0 * coat.stroke_width <= heavy.stroke_width
+      expect 1.5 <= coat.stroke_width <= heavy.stroke_width / 4.0
     }
 
     squares = copy sheet.squares[first - grids.size..at - grids.size]

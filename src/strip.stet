@@ -12,6 +12,7 @@ const height = 700
 const margin = 30
 const gap = 40
 const heavy_line = 6
+const thin_line = 1.5
 const heading_size = 40
 
 pub fn answers(entries: [Entry]) -> Text {
@@ -60,7 +61,7 @@ fn answer(puzzle: Puzzle, center: Int, top: Int, room: Int) -> Html {
   square = room / puzzle.board.side
   left = center - square * puzzle.board.side / 2
   Html.join([
-    press.placed(left, top, drawing.yards(puzzle.board, square, heavy_line)),
+    press.placed(left, top, drawing.yards(puzzle.board, square, heavy_line, thin_line)),
     press.placed(left, top, drawing.dogs(puzzle), F64(square) / F64(cell_size)),
   ])
 }
