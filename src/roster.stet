@@ -7,7 +7,6 @@ import ./request { Dog }
 import ./wording
 
 const type_sizes: List<TypeSize> = [38, 33, smallest_type]
-const max_columns = 4
 const gutter = 40
 const heading_size = 40
 const heading_height = 80
@@ -17,6 +16,16 @@ pub data Roster { type_size: TypeSize, height: Int, picture: Html }
 
 type NotePlace = beside_name | below_name
 
+// Each is a number of columns, and where the notes go. Beside the names, they only look tidy in
+// one.
+const arrangements: List<(Int, NotePlace)> = [
+  (1, :beside_name),
+  (1, :below_name),
+  (2, :below_name),
+  (3, :below_name),
+  (4, :below_name),
+]
+
 // Returns each way to list the dogs within `width`, for the page to choose from.
 pub fn choices(dogs: [Dog], width: Int) -> List<Roster> {
   if dogs.is_empty() {
@@ -25,10 +34,8 @@ pub fn choices(dogs: [Dog], width: Int) -> List<Roster> {
 
   var rosters = List<Roster>()
   for size in type_sizes {
-    for columns in 1..=max_columns {
-      for place in NotePlace.all {
-        if arranged(dogs, width, size, columns, place) is some(roster) { rosters.push(roster) }
-      }
+    for (columns, place) in arrangements {
+      if arranged(dogs, width, size, columns, place) is some(roster) { rosters.push(roster) }
     }
   }
 
