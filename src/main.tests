@@ -290,3 +290,74 @@ test "a file that can't be read is reported" with scenarios {
     expect result.exit_code == 1 and result.stdout == "" and result.stderr.contains(name)
   })
 }
+
+// Both pages are called may, and both have the 4 by 4 puzzle, with another dog in its keys.
+const old_page = "out --page old/may.txt"
+const new_page = "out --page new/may.txt"
+
+fn write_both_requests() {
+  write_file("old/may.txt", "puzzle: 4 easy 1\ndog: Bella")
+  write_file("new/may.txt", "puzzle: 5 easy 1\npuzzle: 4 easy 1\ndog: Buddy")
+}
+
+// Runs the command, and returns each file that it says it saved, of which the page is the last.
+fn saved_by(command: Str) -> List<(Text, Text)> {
+  result = run_command(command)
+  expect result.exit_code == 0
+  result.stdout.lines().filter_map(line => {
+    path = "out/{try line.strip_prefix("Saved ")}"
+    (path, read_file(path) else panic("{path} wasn't saved"))
+  })
+}
+
+fn are_all_there(files: [(Text, Text)]) -> Bool {
+  files.all(((path, contents)) => read_file(path) == contents)
+}
+
+test "after a kill, a power cut or a disk fault, a page has its own answers and keys"
+    with scenarios {
+  set_time_limit(120s)
+  with_tool(() => {
+    write_both_requests()
+    new_files = saved_by(new_page)
+    for (path, _) in new_files { scenarios.remove_file(path) }
+    old_files = saved_by(old_page)
+
+    result = simulate(() => run_command(new_page))
+    if result.exit_code == 0 { expect are_all_there(new_files) }
+    expect read_file("out/may-page.svg") is none
+      or are_all_there(old_files)
+      or are_all_there(new_files)
+  })
+}
+
+test "if a key or the answers can't be replaced, the old page isn't left with the wrong ones"
+    with scenarios {
+  blocked = "out/may-{each("5x5-easy-1-key.txt", "4x4-easy-1-key.svg", "answers.svg")}"
+  with_tool(() => {
+    write_both_requests()
+    _ = saved_by(old_page)
+    if read_file(blocked) is not none { scenarios.remove_file(blocked) }
+    write_file("{blocked}/in-the-way", "")
+    result = run_command(new_page)
+    expect result.exit_code == 1 and result.stdout == "" and result.stderr.contains(blocked)
+    expect read_file("out/may-page.svg") is none
+  })
+}
+
+test "a file that's refused leaves the old page as it was" with scenarios {
+  with_tool(() => {
+    write_both_requests()
+    old_files = saved_by(old_page)
+    write_file("new/may.txt", "puzzle: 4 easy 1\npuzzle: 4 easy 1")
+    expect run_command(new_page).exit_code == 2 and are_all_there(old_files)
+  })
+}
+
+test "two runs that save the same page take turns" with scenarios {
+  set_time_limit(120s)
+  with_tool(() => {
+    write_both_requests()
+    check_concurrent(old_page, new_page)
+  })
+}

@@ -1,0 +1,30 @@
+#!/bin/sh
+# Makes the fullest pages with the built program, $PROGRAM, in an empty folder.
+set -eu
+
+dogs() {
+  for _ in $(seq "$1"); do
+    echo 'dog: Señor Désiré Waffles, shepherd mix, 4 years, <25 kg, good with cats & kids: ask us'
+  done
+}
+
+# Checks that page $1 has the puzzle that size $2, grade $3 and number $4 give alone.
+is_as_alone() {
+  "$PROGRAM" alone --size "$2" --grade "$3" --seed "$4" > /dev/null
+  grep '\[[A-Z]\]' "alone/dogs-$2x$2-$3-$4-key.txt" > expected
+  grep '\[[A-Z]\]' "out/$1-$2x$2-$3-$4-key.txt" | diff expected -
+}
+
+mkdir issues
+{ echo 'paper: letter'; echo 'puzzle: 16 hard 18446744073709551615'; dogs 16; } > issues/one.txt
+"$PROGRAM" out --page issues/one.txt > printed
+[ "$(grep -c '^Yard [A-P]: Señor Désiré Waffles$' printed)" = 16 ]
+[ "$(grep -c '>Señor Désiré Waffles<' out/one-page.svg)" = 16 ]
+is_as_alone one 16 hard 18446744073709551615
+
+{ echo 'paper: letter'; printf 'puzzle: 9 hard %s\n' 1 2 3 4; dogs 9; } > four.txt
+"$PROGRAM" out --page four.txt > /dev/null
+for seed in 1 2 3 4; do is_as_alone four 9 hard "$seed"; done
+
+# Nothing else is left in the folder.
+[ "$(ls -A out | wc -l)" -eq 14 ]
