@@ -34,8 +34,8 @@ fn letter_width(letter: Char, weight: Weight) -> Int {
     0x2018..=0x201f => 66
     // Other Latin letters, dashes and common signs.
     0xa0..=0x17f | 0x2010..=0x2027 | 0x20ac => 117
-    // Greek and Cyrillic.
-    0x370..=0x52f => 141
+    // Greek, Cyrillic, Armenian, Hebrew and Arabic.
+    0x370..=0x6ff => 141
     // These signs are as wide as whole words.
     0xbf3..=0xbfa | 0x102a | 0x2e3a | 0x2e3b | 0xa9c1..=0xa9c5 | 0xfdfa..=0xfdfd => 1200
     0x12000..=0x1254f => 1200

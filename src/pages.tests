@@ -229,6 +229,7 @@ test "a key with listed dogs has every sentence, and fits the paper whatever the
   }
 }
 
+expect has_room_for("س".repeat(20))
 expect not has_room_for("\u{fdfd}".repeat(4))
 
 fn lines_of(board: Board, step: Step) -> List<Html> {
