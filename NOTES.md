@@ -46,5 +46,5 @@
 - If the dogs' words can't fit, the line at fault is that of the first dog there's no room for.
   Words are never split.
 - On a page, the grids are all about as wide as each other, whatever their sizes. The dogs' type
-  gets larger only once the squares are 10 mm.
+  is made larger only if that leaves the squares as they were, or at least 10 mm.
 - The strip has no yard letters, or row and column numbers, as its squares are too small for them.

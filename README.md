@@ -30,6 +30,43 @@ have the same answer, even at different grades.
 
 It exits with 2 for a wrong option, and with 1 if it can't save a file or its search gives up.
 
+## A whole page, starring your own dogs
+    tmp/main puzzles --page march.txt
+
+`--page` takes the place of `--size`, `--grade` and `--seed`. The file is UTF-8, and its kinds of
+line may be mixed:
+
+    paper: letter
+    puzzle: 6 easy 42
+    puzzle: 8 hard 7
+    dog: Bella, beagle, loves laps
+    dog: Buddy
+
+| Line | What it gives |
+|-|-|
+| `paper` | `a4`, which is the default, or `letter`. Give it once at most |
+| `puzzle` | A size, grade and number. A page has one puzzle of size up to 16, or two to four of size up to 9. No two may have the same answer |
+| `dog` | A name of up to 20 characters and, after a comma, a note of up to 60 if you like. The first dog has yard A in every puzzle, the second B, and so on. There may be none, but no more than the largest puzzle has yards |
+
+It prints the grades and the dogs' yards, and saves these:
+
+| File | What it has |
+|-|-|
+| march-6x6-easy-42-key.txt and .svg | Each puzzle's keys, which say "yard A (Bella)", or "yard F" where no dog is listed |
+| march-answers.svg | A strip of 185 by 70 mm for the back page, with each puzzle's caption, yards and dogs |
+| march-page.svg | One sheet, with the title, the rules, the puzzles, and each dog's letter, name and note |
+
+Printed at full size, the page has margins of at least 12 mm and squares of at least 8 mm. On the
+page and the strip, type is at least 8 points and heavy lines at least 0.5 mm.
+
+A file that breaks these rules, or whose words can't fit, exits with 2. Nothing is saved, and the
+message gives the line. Ordinary English fits, but a full page of notes in another alphabet may not.
+A file that can't be read exits with 1.
+
+Running it again removes the old page first and saves the new one last, so a run that fails while
+saving may leave no page. Don't call the file dogs.txt if the folder has single puzzles too, since
+their keys would have the same names as the page's, and replace them.
+
 ## How sure it is
 The proofs are about the puzzle that the command holds in memory. They stop short of the words and
 pictures that are made from it, and don't say that the search will find one.
@@ -44,6 +81,8 @@ pictures that are made from it, and don't say that the search will find one.
 - The yards are numbered in reading order, so the borders alone decide their numbers. Turning those
   into letters and colors is only tested.
 - The list of heavy lines has one between two neighboring squares just when their yards differ.
+- The puzzles that are made for a page are, in order, the very ones that their sizes, grades and
+  numbers give alone. Reading those from the file, and drawing the puzzles, are only tested.
 
 **Checked on every run,** by checks that are proved not to pass a bad board or step, and can't be
 skipped without breaking a proof
@@ -51,6 +90,7 @@ skipped without breaking a proof
 - Every yard is in one piece and has at least two squares. That's checked once the yards are grown
   and again on the finished puzzle, and a trade that would break it is refused.
 - Each step of the key is true of the squares that the earlier steps left, so it needs no guess.
+- No two puzzles that are made for a page have the same answer.
 
 **Only tested**
 - That the search finds a puzzle, and that no 4 by 4 puzzle is hard. A test tries every such board.
@@ -66,3 +106,9 @@ skipped without breaking a proof
 - That the grid and the words fit on the page without overlapping, in Helvetica or Arial, and in
   the wider DejaVu Sans that a viewer may use in their place.
 - That a puzzle is never saved without its keys, even after a power cut or a disk fault.
+- That a page's file is accepted or refused as above, with the right line.
+- That the page and the strip have all their parts, at the sizes above, and that no words on them or
+  on their keys overlap or are cut off. Tests read them back in both fonts, with the fullest pages
+  and the widest Latin letters. Other alphabets are given generous room, but their fonts vary.
+- That a saved page has its own answers and keys beside it, after a kill, a power cut or a disk
+  fault, and when two runs save it at once.
