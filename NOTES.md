@@ -1,10 +1,11 @@
 # Notes
 
 ## Open questions about the spec
-- **May a page's FILE be called dogs.txt?** Its keys then have the same names as those of a puzzle
-  that's made alone, such as dogs-6x6-easy-42-key.txt. In one folder, the later run replaces the
-  other's keys. They're still that puzzle's keys, step for step, but they name the other dogs. It's
-  allowed, since the ticket sets both names, and README.md warns of it.
+- **May last issue's answer be the same as a new puzzle's?** The ticket doesn't say, but the page
+  would then give that puzzle away, against rules 7 and 9. So it's refused. The `last` line is the
+  one at fault, and the message gives the new puzzle's line too, as that's the one to change.
+- **Should the message for an unknown kind of line list `last:`?** It still lists only `paper:`,
+  `puzzle:` and `dog:`, since a run without a `last` line has to print just what it did before.
 
 ## Rules that must always hold
 1. The printed answer is right: one dog in each row, column and yard, and no two dogs touch.
@@ -24,6 +25,9 @@
     fails.
 11. The page, its strip of answers and its keys survive photocopying, and no words on them overlap
     or are cut off.
+12. Last issue's answer is that of the very puzzle that its size, grade and number give alone.
+13. Adding it changes none of the page's puzzles, and leaves their keys and the strip exactly as
+    they were.
 
 ## Other rules
 - Every yard has at least two squares, since a yard of one gives its dog away.
@@ -40,11 +44,14 @@
 - A page's FILE is UTF-8. One that isn't can't be read, so it exits with 1.
 - Its words, such as `paper`, `a4` and `easy`, are in lower case.
 - A FILE whose only dot comes first, such as `.may`, has no extension.
+- A FILE that's called dogs is refused before it's read, so it exits with 2 even if it's missing.
 - A character is what a reader sees as one, so an accent doesn't count, however it's typed.
 - A name or a note is refused if it has a control character, such as a tab, or a pile of more than
   two accents on one letter. So is a name with nothing to see.
 - If the dogs' words can't fit, the line at fault is that of the first dog there's no room for.
-  Words are never split.
-- On a page, the grids are all about as wide as each other, whatever their sizes. The dogs' type
+  But if they'd all fit without last issue's answer, it's the `last` line. Words are never split.
+- On a page, the new grids are all about as wide as each other, whatever their sizes. The dogs' type
   is made larger only if that leaves the squares as they were, or at least 10 mm.
+- Last issue's answer is in a box at the foot of the page, beside the dogs' list or below it. Its
+  squares are always 4 mm, which is at most half as wide as a new puzzle's.
 - The strip has no yard letters, or row and column numbers, as its squares are too small for them.
