@@ -64,8 +64,8 @@ message gives the line. Ordinary English fits, but a full page of notes in anoth
 A file that can't be read exits with 1.
 
 Running it again removes the old page first and saves the new one last, so a run that fails while
-saving may leave no page. Don't call the file dogs.txt if the folder has single puzzles too, since
-their keys would have the same names as the page's, and replace them.
+saving may leave no page. A file that's called dogs, such as dogs.txt or Dogs.md, exits with 2, since
+its keys would have the same names as single puzzles' keys.
 
 ## How sure it is
 The proofs are about the puzzle that the command holds in memory. They stop short of the words and

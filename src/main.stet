@@ -16,6 +16,9 @@ import ./wording
 // A seed that's picked at random is short enough to read off a printed page and type in again.
 const random_seeds = 1_000_000
 
+// The files of a puzzle that's made alone start with this.
+const single_name = "dogs"
+
 // Makes a Dogs Avoiding Eye Contact puzzle, and saves it and its key in FOLDER.
 data Options {
   folder: cli.File,
@@ -38,7 +41,7 @@ Options is cli.Cli {
 
 // The names say which puzzle the files are for, so one puzzle can't end up with another's key.
 fn save(folder: Path, puzzle: Puzzle, seed: u64) -> List<Text> {
-  stem = "dogs-{wording.file_label(puzzle, seed)}"
+  stem = "{single_name}-{wording.file_label(puzzle, seed)}"
   caption = wording.caption(puzzle, seed)
   files: List<(Text, Text)> = [
     ("{stem}-key.txt", wording.key_text(puzzle, seed)),
@@ -73,6 +76,11 @@ fn save_edition(folder: Path, made: Edition) {
 }
 
 fn make_page(folder: Path, source: Path, name: Str) -> u8 {
+  // Its keys would replace those of single puzzles. Some disks don't tell capitals apart.
+  if name.lower_ascii() == single_name {
+    return io.report(2, "dogs: single puzzles' files are called dogs, so give FILE another name")
+  }
+
   text = io.read_text(source) catch e { return io.report(1, "dogs: {e}") }
   made = Edition.make(name, Request.read(text)) catch e {
     return match e {

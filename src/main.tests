@@ -273,6 +273,25 @@ test "a file that breaks the rules is refused, and nothing is saved" with scenar
   })
 }
 
+test "a file that's called dogs is refused, in capitals or not" with scenarios {
+  path = each("issues/Dogs.txt", "dogs.txt", "DOGS.md", "dogs")
+  with_tool(() => {
+    write_file(path, "puzzle: 6 easy 42\ndog: Bella\n")
+    before = file_count()
+    result = run_command("out --page {path}")
+    expect result.exit_code == 2 and result.stdout == "" and result.stderr.contains("another name")
+    expect file_count() == before
+  })
+}
+
+test "a name that only has dogs in it is allowed" with scenarios {
+  path = each("dogs/may.txt", "dogs.2027.txt", "hotdogs.txt", "may.dogs", ".dogs")
+  with_tool(() => {
+    write_file(path, "puzzle: 4 easy 1")
+    expect run_command("out --page {path}").exit_code == 0
+  })
+}
+
 test "--page can't be used with a puzzle's own options, even at their defaults" with scenarios {
   with_tool(() => {
     write_file("october.txt", "puzzle: 8 hard 7\n")
