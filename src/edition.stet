@@ -17,7 +17,8 @@ pub fn Edition.make(name: Str, request: Request) -> Edition {
     fail Fault { line: dog.line, problem: "this name is too wide for the keys" }
   }
 
-  entries = Lineup.make(request.orders).entries
+  made = Lineup.make(request.orders, request.last)
+  entries = made.entries
   grids = entries.map(entry => Grid { board: entry.puzzle.board, caption: entry.caption() })
   page = File {
     name: "{name}-page.svg",
@@ -44,6 +45,7 @@ pub fn Edition.make(name: Str, request: Request) -> Edition {
   }
 
   companions.push(File { name: "{name}-answers.svg", contents: strip.answers(entries) })
+  if made.last is some(entry) { summary.push("Last issue: {entry.caption()}") }
   for yard, dog in request.dogs { summary.push("Yard {wording.yard_letter(yard)}: {dog.name}") }
   Edition { companions, page, summary }
 }

@@ -1,6 +1,9 @@
 import ./request { Request }
 
-fn lineup_of(text: Str) -> Lineup { Lineup.make(Request.read(text).orders) }
+fn lineup_of(text: Str) -> Lineup {
+  request = Request.read(text)
+  Lineup.make(request.orders, request.last)
+}
 
 test "the puzzles come in order, each as it is alone" {
   lineup = lineup_of("puzzle: 8 easy 7\npuzzle: 8 medium 7\npuzzle: 4 easy 0")
@@ -20,4 +23,25 @@ test "of two puzzles with one answer, the later is refused" {
 
 test "three 4 by 4 puzzles never share a page, as there are only two answers" (seeds: [u64; 3]) {
   expect lineup_of(seeds.map(seed => "puzzle: 4 easy {seed}\n").join("")) fails Fault { .. }
+}
+
+test "last issue's puzzle is as it is alone, and changes no other" {
+  puzzles = "puzzle: 8 easy 7\npuzzle: 4 easy 0\n"
+  lineup = lineup_of(puzzles + "last: 8 medium 7")
+  expect lineup.last?.puzzle == maker.make(8, :medium, 7)
+  expect lineup.entries == lineup_of(puzzles).entries
+}
+
+test "last issue's answer is refused if it would give away a new puzzle" {
+  (text, last_line, twin_line) = each(
+    ("puzzle: 6 easy 42\nlast: 6 easy 42", 2, 1),
+    ("last: 8 medium 5\npuzzle: 6 easy 42\npuzzle: 8 easy 5", 1, 3),
+    ("puzzle: 5 easy 1\npuzzle: 5 easy 2\nlast: 5 easy 4", 3, 1),
+  )
+  _ = lineup_of(text) catch Fault(fault) {
+    expect fault.line == last_line and fault.problem.contains("the puzzle on line {twin_line},")
+    return
+  }
+
+  panic("it wasn't refused")
 }

@@ -217,6 +217,100 @@ test "a page of four puzzles and nine dogs, from an untidy file" with scenarios 
   })
 }
 
+test "last issue's puzzle is printed between the grades and the dogs" with scenarios {
+  with_tool(() => {
+    write_file(
+      "april.txt",
+      "puzzle: 6 easy 42\nlast: 8 hard 7\ndog: Bella, beagle, loves laps\ndog: Buddy\n",
+    )
+    expect run_command("out --page april.txt") == CommandResult {
+      stdout: """
+        6 by 6, easy, no. 42
+        Grade: easy. It takes 8 steps, and each looks at just one yard, row or column.
+        Last issue: 8 by 8, hard, no. 7
+        Yard A: Bella
+        Yard B: Buddy
+        Saved april-6x6-easy-42-key.txt
+        Saved april-6x6-easy-42-key.svg
+        Saved april-answers.svg
+        Saved april-page.svg
+
+        """,
+    }
+  })
+}
+
+test "four puzzles and four dogs have room for last issue's answer, from an untidy file"
+    with scenarios {
+  with_tool(() => {
+    write_file(
+      "may.txt",
+      [
+        "  last :  9 hard 18446744073709551615 \r\n",
+        "paper: letter\r\n",
+        "puzzle: 9 easy 11\r\n",
+        "puzzle: 9 medium 12\r\n",
+        "puzzle: 9 hard 13\r\n",
+        "puzzle: 6 easy 42\r\n",
+        "dog: Mr. Wigglesworth III, Newfoundland mix, 4 years, house-trained, good with kids too\r\n",
+        "dog: Zoë, Newfoundland mix, 4 years, house-trained, good with kids too\r\n",
+        "dog: Mac & Cheese, Newfoundland mix, 4 years, house-trained, good with kids too\r\n",
+        "dog: Pip, Newfoundland mix, 4 years, house-trained, good with kids too\r\n",
+      ].join(""),
+    )
+    expect run_command("out --page may.txt") == CommandResult {
+      stdout: """
+        9 by 9, easy, no. 11
+        Grade: easy. It takes 14 steps, and each looks at just one yard, row or column.
+        9 by 9, medium, no. 12
+        Grade: medium. It takes 17 steps, and at least one asks where a dog would crowd out another.
+        9 by 9, hard, no. 13
+        Grade: hard. It takes 21 steps, and at least one looks at several yards, rows or columns together.
+        6 by 6, easy, no. 42
+        Grade: easy. It takes 8 steps, and each looks at just one yard, row or column.
+        Last issue: 9 by 9, hard, no. 18446744073709551615
+        Yard A: Mr. Wigglesworth III
+        Yard B: Zoë
+        Yard C: Mac & Cheese
+        Yard D: Pip
+        Saved may-9x9-easy-11-key.txt
+        Saved may-9x9-easy-11-key.svg
+        Saved may-9x9-medium-12-key.txt
+        Saved may-9x9-medium-12-key.svg
+        Saved may-9x9-hard-13-key.txt
+        Saved may-9x9-hard-13-key.svg
+        Saved may-6x6-easy-42-key.txt
+        Saved may-6x6-easy-42-key.svg
+        Saved may-answers.svg
+        Saved may-page.svg
+
+        """,
+    }
+  })
+}
+
+test "last issue's puzzle may be larger than the page's own" with scenarios {
+  with_tool(() => {
+    write_file("june.txt", "puzzle: 6 easy 42\npuzzle: 8 hard 7\nlast: 16 medium 3\n")
+    expect run_command("out --page june.txt") == CommandResult {
+      stdout: """
+        6 by 6, easy, no. 42
+        Grade: easy. It takes 8 steps, and each looks at just one yard, row or column.
+        8 by 8, hard, no. 7
+        Grade: hard. It takes 18 steps, and at least one looks at several yards, rows or columns together.
+        Last issue: 16 by 16, medium, no. 3
+        Saved june-6x6-easy-42-key.txt
+        Saved june-6x6-easy-42-key.svg
+        Saved june-8x8-hard-7-key.txt
+        Saved june-8x8-hard-7-key.svg
+        Saved june-answers.svg
+        Saved june-page.svg
+
+        """,
+    }
+  })
+}
+
 test "each file has what its name says, with the puzzles that their numbers give alone"
     with scenarios {
   first = maker.make(6, :easy, 42) else panic("the search gave up")
@@ -263,6 +357,14 @@ test "a file that breaks the rules is refused, and nothing is saved" with scenar
     ("puzzle: 4 easy 1\ndog: {"\u{fdfd}".repeat(4)}", "line 2: this name is too wide"),
     ("puzzle: 4 easy 1\ndog: Rex, {"\u{fdfd}".repeat(60)}", "line 2: there's no room"),
     ("", "a page needs"),
+    ("last: 8 hard 7\npuzzle: 6 easy 42\n\nlast: 7 easy 1\n", "line 4"),
+    ("puzzle: 6 easy 42\nlast: 17 easy 1\n", "line 2"),
+    ("last: 8 hard 7\n", "a page needs"),
+    (
+      "last: 8 hard 7\npuzzle: 4 easy 1\ndog: Bella\ndog: Buddy\ndog: Rex\ndog: Pip\ndog: Tank\n",
+      "line 7",
+    ),
+    ("puzzle: 8 easy 5\nlast: 8 medium 5\n", "line 2: last issue's answer would give away"),
   )
   with_tool(() => {
     write_file("june.txt", text)

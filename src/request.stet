@@ -22,9 +22,11 @@ pub data Order { line: Int, side: Side, grade: Grade, seed: u64 }
 // `note` may be empty.
 pub data Dog { line: Int, name: Text, note: Text }
 
+// `last` is last issue's puzzle, which isn't one of the `orders`.
 pub type Request {
   pub readonly paper: Paper,
   pub readonly orders: List<Order>,
+  pub readonly last: Order?,
   pub readonly dogs: List<Dog>,
 }
 
@@ -36,7 +38,7 @@ pub fn Fault.message(self) -> Text {
 }
 
 pub fn Request.read(text: Str) -> Request {
-  var paper: Paper? = none, orders = List<Order>(), dogs = List<Dog>()
+  var paper: Paper? = none, orders = List<Order>(), last: Order? = none, dogs = List<Dog>()
   for at, words in text.lines() {
     line = at + 1
     if unicode.trim(words).is_empty() { continue }
@@ -51,6 +53,13 @@ pub fn Request.read(text: Str) -> Request {
         orders.push(read_order(line, value))
         if crowding(orders) is some(problem) { fail Fault { line, problem } }
       }
+      "last" => {
+        if last is not none {
+          fail Fault { line, problem: "last issue's puzzle was already given" }
+        }
+
+        last = read_order(line, value)
+      }
       "dog" => dogs.push(read_dog(line, value))
       else => fail unknown_kind(line)
     }
@@ -63,7 +72,7 @@ pub fn Request.read(text: Str) -> Request {
     fail Fault { line: stray.line, problem }
   }
 
-  Request { paper: paper else :a4, orders, dogs }
+  Request { paper: paper else :a4, orders, last, dogs }
 }
 
 fn unknown_kind(line: Int) -> Fault {

@@ -84,6 +84,35 @@ test "there can be as many dogs as the largest puzzle has yards, wherever it's l
   expect refusal("dog: Rex\n".repeat(8) + puzzles).starts_with("line 7: this dog has no yard")
 }
 
+test "last issue's puzzle may be anywhere, and is written like any other" {
+  at = each(0..=3)
+  var lines: List<Text> = ["paper: letter", "puzzle: 6 easy 42", "dog: Bella"]
+  expect Request.read(lines.join("\n")).last is none
+
+  lines.insert(at, "  last :  16\thard 18446744073709551615 \r")
+  request = Request.read(lines.join("\n") + "\n")
+  expect request.last == Order { line: at + 1, side: 16, grade: :hard, seed: u64.max_value() }
+  expect request.orders.map(order => order.seed) == [42]
+}
+
+test "a wrong last line is refused as a puzzle line would be" {
+  words = each("", "6 easy", "3 easy 1", "17 easy 1", "6 fiendish 1", "4 hard 1", "6 easy -1")
+  message = refusal("puzzle: 5 easy 1\nlast: {words}")
+  expect message.starts_with("line 2: ") and message == refusal("puzzle: 5 easy 1\npuzzle: {words}")
+}
+
+expect refusal("last: 8 hard 7\npuzzle: 4 easy 1\nlast: 8 hard 7")
+  == "line 3: last issue's puzzle was already given"
+
+test "last issue's puzzle doesn't count as one of the page's" {
+  last = "last: 16 easy 1\n"
+  expect refusal(last + puzzle_lines([16])) == ""
+    and refusal(last + puzzle_lines([9, 9, 9, 9])) == ""
+  expect refusal(last).starts_with("a page needs")
+  expect refusal(last + puzzle_lines([4]) + "dog: Rex\n".repeat(5))
+    .starts_with("line 7: this dog has no yard")
+}
+
 test "any text is read or refused" (start: Text, rest: Text) {
-  _ = refusal("{start}\npuzzle: 4 easy 1\n{each("dog", "puzzle", "paper")}:{rest}")
+  _ = refusal("{start}\npuzzle: 4 easy 1\n{each("dog", "puzzle", "paper", "last")}:{rest}")
 }
