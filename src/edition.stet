@@ -22,7 +22,7 @@ pub fn Edition.make(name: Str, request: Request) -> Edition {
   grids = entries.map(entry => Grid { board: entry.puzzle.board, caption: entry.caption() })
   page = File {
     name: "{name}-page.svg",
-    contents: newsletter.page(request.paper, grids, request.dogs),
+    contents: newsletter.page(request.paper, grids, request.dogs, made.last),
   }
 
   cast: Cast = :listed(request.dogs.map(dog => dog.name))

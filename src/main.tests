@@ -365,6 +365,10 @@ test "a file that breaks the rules is refused, and nothing is saved" with scenar
       "line 7",
     ),
     ("puzzle: 8 easy 5\nlast: 8 medium 5\n", "line 2: last issue's answer would give away"),
+    (
+      "paper: letter\nlast: 13 easy 1\npuzzle: 9 easy 1\npuzzle: 4 easy 1\npuzzle: 5 easy 1\n",
+      "line 2: there's no room",
+    ),
   )
   with_tool(() => {
     write_file("june.txt", text)
@@ -433,6 +437,30 @@ fn saved_by(command: Str) -> List<(Text, Text)> {
 
 fn are_all_there(files: [(Text, Text)]) -> Bool {
   files.all(((path, contents)) => read_file(path) == contents)
+}
+
+test "last issue's answer is on the page, and leaves the keys and the strip as they were"
+    with scenarios {
+  text = "puzzle: 6 easy 42\npuzzle: 5 hard 1\ndog: Bella, beagle\n"
+  asked = Request.read(text)
+  grids = asked.orders.map(order => newsletter.Grid {
+    board: maker.make(order.side, order.grade, order.seed)?.board else panic("the search gave up"),
+    caption: "{order.side} by {order.side}, {order.grade.name}, no. {order.seed}",
+  })
+
+  last = lineup.Entry {
+    order: request.Order { line: 1, side: 8, grade: :hard, seed: 7 },
+    puzzle: maker.make(8, :hard, 7) else panic("the search gave up"),
+  }
+
+  with_tool(() => {
+    write_file("old/may.txt", text)
+    write_file("new/may.txt", "last: 8 hard 7\n{text}")
+    var expected = saved_by(old_page)
+    count = file_count()
+    expected[expected.size - 1].1 = newsletter.page(:a4, grids, asked.dogs, last)
+    expect saved_by(new_page) == expected and file_count() == count
+  })
 }
 
 test "after a kill, a power cut or a disk fault, a page has its own answers and keys"

@@ -2,7 +2,9 @@
 import markup
 import ./board { Board, Side }
 import ./drawing
+import ./lineup { Entry }
 import ./press { Style, line_height, smallest_type }
+import ./recap
 import ./request { Dog, Fault, Paper }
 import ./roster { Roster }
 import ./wording
@@ -36,16 +38,21 @@ const number_gap = 14
 const beside_grid = 55
 const above_grid = line_height(caption_size) + 10 + line_height(number_size) + number_gap
 
-// This has the board and not the Puzzle, so the page has no answer to give away.
+// This has the board and not the Puzzle, so the page has no new answer to give away.
 pub data Grid { board: Board, caption: Text }
 
 // The grids go in rows of `across`, and each is at most `room` wide.
 data Plan { across: Int, rows: Int, room: Int }
 
-// Fails if there's no room for the dogs' words.
-pub fn page(paper: Paper, grids: [Grid], dogs: [Dog]) -> Text {
+// Fails if there's no room for the dogs' words, or for `last`, which is last issue's puzzle.
+pub fn page(paper: Paper, grids: [Grid], dogs: [Dog], last: Entry? = none) -> Text {
   side = grids.map(grid => grid.board.side).max() else panic("a page has a puzzle")
-  list = fitted_roster(paper, grids.size, side, dogs) else {
+  list = fitted_roster(paper, grids.size, side, dogs, last) else {
+    if last is some(entry) and fitted_roster(paper, grids.size, side, dogs) is not none {
+      problem = "there's no room on the page for last issue's answer"
+      fail Fault { line: entry.order.line, problem }
+    }
+
     at = find_first_without_room(paper, grids.size, side, dogs)
     fail Fault { line: dogs[at].line, problem: "there's no room on the page for this dog's words" }
   }
@@ -58,10 +65,22 @@ pub fn page(paper: Paper, grids: [Grid], dogs: [Dog]) -> Text {
   press.document(paper.width, paper.height, "The puzzle page", body)
 }
 
-// Chooses how to list the dogs below `count` grids, of which the largest has this side. Roomy
-// squares matter most, then large type, and then larger grids.
-fn fitted_roster(paper: Paper, count: Int, side: Side, dogs: [Dog]) -> Roster? {
-  roster.choices(dogs, printable_width(paper))
+// Chooses how to put the dogs and any last answer below `count` grids, of which the largest has
+// this side. Roomy squares matter most, then large type, and then larger grids.
+fn fitted_roster(
+  paper: Paper,
+  count: Int,
+  side: Side,
+  dogs: [Dog],
+  last: Entry? = none,
+) -> Roster? {
+  width = printable_width(paper)
+  lists = match last {
+    some(entry) => recap.choices(entry, dogs, width)
+    none => roster.choices(dogs, width)
+  }
+
+  lists
     .filter(list => square_above(list, paper, count, side) >= min_square)
     .max_by(
       list => (

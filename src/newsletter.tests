@@ -1,6 +1,8 @@
 import random
 import ./layout { Layout }
+import ./maker
 import ./printed { expect_legible, grids_of, grown }
+import ./request { Order }
 import ./sheet { Area, Font, Sheet }
 
 // Each has the longest caption that it could.
@@ -150,12 +152,16 @@ test "the dogs are listed after the puzzles" {
   expect_fits(each(Paper.all), grids_with(sides), dogs[..each(1, 2, 6)])
 }
 
-test "the fullest pages have room for the longest ordinary English, even in capitals" {
-  words: (Text, Text) = each(
+fn longest_english() -> List<(Text, Text)> {
+  [
     ("Madame Wigglesworths", "warm, mellow mama who wows women and men, welcomes a new home"[..60]),
     ("MADAME WIGGLESWORTHS", "WARM, MELLOW MAMA WHO WOWS WOMEN AND MEN, WELCOMES A NEW HOME"[..60]),
     ("Bartholomew-Maxwell’", "www.example.org/adoption/meadowbrook-commonwealth/wigglebums"),
-  )
+  ]
+}
+
+test "the fullest pages have room for the longest ordinary English, even in capitals" {
+  words = each(longest_english())
   sides: List<Int> = each([16], [15], [9, 9], [9, 9, 9], [9, 9, 9, 9])
   expect_fits(each(Paper.all), grids_with(sides), dogs_of(List.filled(sides[0], words)))
 }
@@ -198,4 +204,109 @@ test "the dogs' type is larger where there's room, and the grids give way to a l
   expect roomy.labels.last()?.type_size == 38.0
   expect first_grid_width(page(:letter, grids_with([9]), dogs))
     < first_grid_width(page(:letter, grids_with([9]), []))
+}
+
+const last_line = 99
+
+// Its number is only for the caption.
+fn last_of(side: Int, seed: u64 = u64.max_value()) -> Entry {
+  puzzle = maker.make(side, :medium, 3) else panic("the search gave up")
+  Entry { order: Order { line: last_line, side, grade: :medium, seed }, puzzle }
+}
+
+// Below the puzzles is a frame, with just the heading, the caption and the solved grid in it.
+// Returns the rest of the sheet.
+fn expect_solved(sheet: Sheet, last: Entry) -> Sheet {
+  expect_legible(sheet, 120.0)
+  [frame] = sheet.frames[..] else panic("there should be one frame")
+  expect grown(sheet.paper, -120.0).holds(grown(frame, 2.0))
+
+  var grids = grids_of(sheet)
+  answer = grids.pop() else panic("there's no grid")
+  expect grids.all(grid => grown(grid.area(), 20.0).bottom < frame.top)
+  expect frame.holds(grown(answer.area(), 10.0))
+  answer.expect_yards_of(last.puzzle.board)
+  expect answer.squares.all(
+    area => area.right - area.left == 40.0 and area.bottom - area.top == 40.0
+  )
+  for spot in last.puzzle.dogs { expect sheet.dogs.any(dog => answer.square(spot).holds(dog)) }
+  expect sheet.dogs.count(dog => frame.overlaps(dog)) == answer.side
+  expect sheet.words_in(answer.area()).is_empty()
+
+  inside = sheet.labels.filter(label => grown(frame, 10.0).overlaps(label.area))
+  expect inside.all(label => grown(frame, -10.0).holds(label.area))
+  expect inside[0].words == "Last issue's answer"
+  expect inside[1..].map(label => label.words).join(" ") == last.caption()
+
+  Sheet {
+    paper: sheet.paper,
+    squares: sheet.squares.filter(square => not frame.holds(square)),
+    dogs: sheet.dogs.filter(dog => not frame.holds(dog)),
+    labels: sheet.labels.filter(label => not frame.holds(label.area)),
+    coats: copy sheet.coats[..sheet.coats.size - answer.squares.size - 1],
+  }
+}
+
+fn expect_fits_with(paper: Paper, grids: [Grid], dogs: [Dog], last: Entry) {
+  svg = page(paper, grids, dogs, last)
+  for font in Font.all {
+    rest = expect_solved(Sheet.read(svg, font), last)
+    expect_finished(rest, grids)
+    if not dogs.is_empty() { expect_listed(rest, dogs) }
+  }
+}
+
+test "last issue's answer is drawn solved below the puzzles, small or large" {
+  set_time_limit(120s)
+  last = last_of(each(4, 9, 12, 16), 7)
+  dogs = dogs_of([("Bella", "beagle, loves laps"), ("Buddy", "")])
+  for paper in Paper.all {
+    expect_fits_with(paper, grids_with([6, 8]), [], last)
+    expect_fits_with(paper, grids_with([16]), dogs, last)
+  }
+}
+
+test "there's room for last issue's answer up to 9 by 9, with four dogs in ordinary English" {
+  set_time_limit(120s)
+  last = last_of(each(4, 9))
+  dogs = dogs_of(List.filled(4, each(longest_english())))
+  sides: List<Int> = each([16], [9, 9], [9, 9, 9, 9])
+  for paper in Paper.all { expect_fits_with(paper, grids_with(sides), dogs, last) }
+}
+
+test "last issue's answer goes below a list that needs the page's whole width" {
+  dogs = dogs_of([("Rex", "W".repeat(55))])
+  expect_fits_with(:letter, grids_with([9]), dogs, last_of(9))
+}
+
+test "if the page fits without last issue's answer but not with it, its line is at fault" {
+  set_time_limit(120s)
+  grids = grids_with([9, 9, 9, 9])
+  largest = last_of(16)
+  expect_fits_with(:a4, grids, [], largest)
+  expect page(:letter, grids, [], largest) fails Fault { line: some(last_line), .. }
+
+  widest = dogs_of(List.filled(16, ("W".repeat(20), "W".repeat(60))))
+  expect page(:letter, grids_with([16]), widest[..9], last_of(4)) fails Fault {
+    line: some(last_line),
+    ..,
+  }
+
+  expect page(:letter, grids_with([16]), widest, last_of(4)) fails Fault { line: some(10), .. }
+}
+
+test "with last issue's answer too, a page is legible or is refused" (seed: u32, paper: Paper) {
+  set_time_limit(120s)
+  var rng = random.new(seed)
+  count = 1 + rng.below(4)
+  sides = List.filled_by(count, _ => (if count == 1 { 16 } else { 9 }) - rng.below(6))
+  last = last_of(4 + rng.below(7), u64.max_value() >> rng.below(64))
+  letters = ["WWWWMMm ", "Wabcdefgh&<  "][rng.below(2)]
+  words = List.filled_by(
+    rng.below(sides[0] + 1),
+    _ => ("M{random_words(edit rng, letters, 19)}", random_words(edit rng, letters, 60)),
+  )
+  expect_fits_with(paper, grids_with(sides), dogs_of(words), last) catch Fault(_) {
+    expect letters.starts_with("WW") or words.size > 4 or last.order.side > 9
+  }
 }

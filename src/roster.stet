@@ -8,6 +8,7 @@ import ./wording
 
 const type_sizes: List<TypeSize> = [38, 33, smallest_type]
 const gutter = 40
+const heading_words = "Meet the dogs in these yards"
 const heading_size = 40
 const heading_height = 80
 
@@ -31,6 +32,8 @@ pub fn choices(dogs: [Dog], width: Int) -> List<Roster> {
   if dogs.is_empty() {
     return [Roster { type_size: smallest_type, height: 0, picture: "" }]
   }
+
+  if lettering.width(heading_words, heading_size, :bold) > width { return [] }
 
   var rosters = List<Roster>()
   for size in type_sizes {
@@ -74,7 +77,7 @@ fn arranged(dogs: [Dog], width: Int, size: TypeSize, columns: Int, place: NotePl
 fn heading(width: Int) -> Html {
   """
     <rect width="{width}" height="3"/>
-    {press.line(0, 16, Style { size: heading_size, weight: :bold }, "Meet the dogs in these yards")}
+    {press.line(0, 16, Style { size: heading_size, weight: :bold }, heading_words)}
     """
 }
 

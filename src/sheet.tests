@@ -18,11 +18,13 @@ pub data Label { words: Text, area: Area, color: Text, type_size: F64 }
 pub data Coat { is_square: Bool, fill: Text, stroke: Text, stroke_width: F64, path: Text = "" }
 
 // If the paper is sized in millimeters, all lengths are in tenths of one.
-// `badges` are the black circles. Each of `coats` is painted over those before it.
+// `badges` are the black circles, and `frames` the empty boxes. Each of `coats` is painted over
+// those before it.
 pub data Sheet {
   paper: Area,
   squares: List<Area> = [],
   badges: List<Area> = [],
+  frames: List<Area> = [],
   dogs: List<Area> = [],
   labels: List<Label> = [],
   coats: List<Coat> = [],
@@ -73,6 +75,8 @@ pub fn Sheet.read(svg: Str, font: Font) -> Sheet {
       (x, y) = (number_in(tag, "x"), number_in(tag, "y"))
       sheet.squares.push(style.area(x, y, number_in(tag, "width"), number_in(tag, "height")))
       sheet.coats.push(style.coat(is_square: true))
+    } else if tag.starts_with("<rect ") and style.fill == "none" {
+      sheet.frames.push(style.area(0.0, 0.0, number_in(tag, "width"), number_in(tag, "height")))
     } else if attribute(tag, "d") is some(path) and path.starts_with("M0 0H") {
       sheet.coats.push(Coat { ..style.coat(is_square: false), path })
     } else if tag.starts_with("<circle ") and style.fill == "#000" {

@@ -57,7 +57,7 @@ fn in_a_row(entries: [Entry]) -> Html {
 }
 
 // Draws the yards and their dogs, at most `room` wide.
-fn answer(puzzle: Puzzle, center: Int, top: Int, room: Int) -> Html {
+pub fn answer(puzzle: Puzzle, center: Int, top: Int, room: Int) -> Html {
   square = room / puzzle.board.side
   left = center - square * puzzle.board.side / 2
   Html.join([

@@ -26,5 +26,14 @@ is_as_alone one 16 hard 18446744073709551615
 "$PROGRAM" out --page four.txt > /dev/null
 for seed in 1 2 3 4; do is_as_alone four 9 hard "$seed"; done
 
+# The largest answer from last issue changes only the page, which gains its 16 dogs.
+mkdir with without
+{ echo 'puzzle: 16 hard 18446744073709551615'; dogs 8; } > without/may.txt
+{ echo 'last: 16 hard 1'; cat without/may.txt; } > with/may.txt
+"$PROGRAM" without --page without/may.txt > /dev/null
+"$PROGRAM" with --page with/may.txt | grep -x 'Last issue: 16 by 16, hard, no. 1' > /dev/null
+diff -x may.txt -x may-page.svg without with
+[ "$(grep -c '<ellipse' with/may-page.svg)" -eq $(($(grep -c '<ellipse' without/may-page.svg) + 16)) ]
+
 # Nothing else is left in the folder.
 [ "$(ls -A out | wc -l)" -eq 14 ]
