@@ -39,6 +39,7 @@ line may be mixed:
     paper: letter
     puzzle: 6 easy 42
     puzzle: 8 hard 7
+    last: 7 medium 31
     dog: Bella, beagle, loves laps
     dog: Buddy
 
@@ -46,21 +47,25 @@ line may be mixed:
 |-|-|
 | `paper` | `a4`, which is the default, or `letter`. Give it once at most |
 | `puzzle` | A size, grade and number. A page has one puzzle of size up to 16, or two to four of size up to 9. No two may have the same answer |
+| `last` | Last issue's puzzle, to show solved: a size of up to 16, a grade and a number. Give it once at most. It isn't one of the page's puzzles, so it has no keys and isn't on the strip. It may not have the same answer as one of them, which it would give away |
 | `dog` | A name of up to 20 characters and, after a comma, a note of up to 60 if you like. The first dog has yard A in every puzzle, the second B, and so on. There may be none, but no more than the largest puzzle has yards |
 
-It prints the grades and the dogs' yards, and saves these:
+It prints the grades, last issue's caption and the dogs' yards, and saves these:
 
 | File | What it has |
 |-|-|
 | march-6x6-easy-42-key.txt and .svg | Each puzzle's keys, which say "yard A (Bella)", or "yard F" where no dog is listed |
 | march-answers.svg | A strip of 185 by 70 mm for the back page, with each puzzle's caption, yards and dogs |
-| march-page.svg | One sheet, with the title, the rules, the puzzles, and each dog's letter, name and note |
+| march-page.svg | One sheet, with the title, the rules, the puzzles, each dog's letter, name and note, and last issue's answer |
 
-Printed at full size, the page has margins of at least 12 mm and squares of at least 8 mm. On the
-page and the strip, type is at least 8 points and heavy lines at least 0.5 mm.
+Printed at full size, the page has margins of at least 12 mm and squares of at least 8 mm, or 4 mm
+in last issue's answer. On the page and the strip, type is at least 8 points and heavy lines at
+least 0.5 mm.
 
 A file that breaks these rules, or whose words can't fit, exits with 2. Nothing is saved, and the
 message gives the line. Ordinary English fits, but a full page of notes in another alphabet may not.
+Last issue's answer is refused in the same way if there's no room for it. There always is when it's
+up to 9 by 9 and the page has up to four dogs, in ordinary English.
 A file that can't be read exits with 1.
 
 Running it again removes the old page first and saves the new one last, so a run that fails while
@@ -83,6 +88,9 @@ pictures that are made from it, and don't say that the search will find one.
 - The list of heavy lines has one between two neighboring squares just when their yards differ.
 - The puzzles that are made for a page are, in order, the very ones that their sizes, grades and
   numbers give alone. Reading those from the file, and drawing the puzzles, are only tested.
+- The puzzle that's made for last issue's answer is also the very one that its size, grade and number
+  give alone, and asking for it changes none of the others. Reading its line, drawing it, and leaving
+  the keys and the strip as they were, are only tested.
 
 **Checked on every run,** by checks that are proved not to pass a bad board or step, and can't be
 skipped without breaking a proof
@@ -90,7 +98,7 @@ skipped without breaking a proof
 - Every yard is in one piece and has at least two squares. That's checked once the yards are grown
   and again on the finished puzzle, and a trade that would break it is refused.
 - Each step of the key is true of the squares that the earlier steps left, so it needs no guess.
-- No two puzzles that are made for a page have the same answer.
+- No two puzzles that are made for a page have the same answer, counting last issue's.
 
 **Only tested**
 - That the search finds a puzzle, and that no 4 by 4 puzzle is hard. A test tries every such board.
@@ -110,5 +118,6 @@ skipped without breaking a proof
 - That the page and the strip have all their parts, at the sizes above, and that no words on them or
   on their keys overlap or are cut off. Tests read them back in both fonts, with the fullest pages
   and the widest Latin letters. Other alphabets are given generous room, but their fonts vary.
+- That last issue's answer has room where that's promised above.
 - That a saved page has its own answers and keys beside it, after a kill, a power cut or a disk
   fault, and when two runs save it at once.
