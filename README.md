@@ -73,27 +73,25 @@ saving may leave no page. A file that's called dogs, such as dogs.txt or Dogs.md
 its keys would have the same names as single puzzles' keys.
 
 ## How sure it is
-The proofs are about the puzzle that the command holds in memory. They stop short of the words and
-pictures that are made from it, and don't say that the search will find one.
+The proofs are about the puzzles that the command holds in memory. Reading your options or your
+page's file, and turning the puzzles into words and pictures, are only tested. Nor do the proofs say
+that the search will find a puzzle, or that a good file will be accepted.
 
 **Proved**
 - A puzzle has no second answer.
-- It has the size and the grade that the search was asked for. That the command passes your options
-  on to the search is only tested.
+- It has the size and the grade that the search was asked for.
 - Its key places every dog and crosses off every other square. No step crosses off a dog.
 - The grade is that of the key's hardest step. Which kind of step has which grade is only tested.
 - Trading squares never spoils or changes the hidden answer.
-- The yards are numbered in reading order, so the borders alone decide their numbers. Turning those
-  into letters and colors is only tested.
-- The list of heavy lines has one between two neighboring squares just when their yards differ.
-- The puzzles that are made for a page are, in order, the very ones that their sizes, grades and
-  numbers give alone. Reading those from the file, and drawing the puzzles, are only tested.
-- The puzzle that's made for last issue's answer is also the very one that its size, grade and number
-  give alone, and asking for it changes none of the others. Reading its line, drawing it, and leaving
-  the keys and the strip as they were, are only tested.
+- The yards are put in reading order, so their order, which sets their letters and colors, tells you
+  nothing that the borders don't.
+- Two neighboring squares get a heavy line between them if they're in different yards, and never if
+  they're in the same one.
+- A page's puzzles come in the order that was asked for. Each is the very one that its size, grade
+  and number give alone.
+- So is last issue's puzzle, and asking for it changes none of the others.
 
-**Checked on every run,** by checks that are proved not to pass a bad board or step, and can't be
-skipped without breaking a proof
+**Checked on every run.** It's proved that nothing that breaks these rules gets past the checks.
 - The answer has exactly one dog in each row, column and yard, and no two touch.
 - Every yard is in one piece and has at least two squares. That's checked once the yards are grown
   and again on the finished puzzle, and a trade that would break it is refused.
@@ -118,6 +116,7 @@ skipped without breaking a proof
 - That the page and the strip have all their parts, at the sizes above, and that no words on them or
   on their keys overlap or are cut off. Tests read them back in both fonts, with the fullest pages
   and the widest Latin letters. Other alphabets are given generous room, but their fonts vary.
-- That last issue's answer has room where that's promised above.
+- That last issue's answer has room where that's promised above, and that adding it leaves the keys
+  and the strip as they were.
 - That a saved page has its own answers and keys beside it, after a kill, a power cut or a disk
   fault, and when two runs save it at once.
