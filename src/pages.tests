@@ -3,8 +3,9 @@ import ./board { Cell, Index, Kind, Side, Unit }
 import ./deduction { Confinement, Deduction, Group }
 import ./layout { Layout }
 import ./maker
+import ./request { Paper }
 import ./samples { drawn }
-import ./sheet { Area, Font, Sheet, gray_of }
+import ./sheet { Area, Font, Label, Printout, Sheet, gray_of }
 import ./solver { Grade, Step }
 
 // Rebuilds the yards from the heavy lines alone, as someone with a photocopy would.
@@ -231,6 +232,60 @@ test "a key with listed dogs has every sentence, and fits the paper whatever the
 
 expect has_room_for("س".repeat(20))
 expect not has_room_for("\u{fdfd}".repeat(4))
+
+// Returns the labels of each step: its number, and then its lines.
+fn steps_of(sheet: Sheet) -> List<List<Label>> {
+  var steps = List<List<Label>>()
+  for label in sheet.labels {
+    if label.words == "{steps.size + 1}." { steps.push([]) }
+    if not steps.is_empty() { steps[steps.size - 1].push(label) }
+  }
+
+  steps
+}
+
+fn expect_printable(puzzle: Puzzle, cast: Cast) {
+  svg = key_page(puzzle, longest_caption, cast)
+  sheet = Sheet.read(svg, :dejavu)
+  steps = steps_of(sheet)
+  expect steps.size == puzzle.steps.size
+  for paper in Paper.all {
+    Printout { sheets, scale } = Printout.of(svg, paper)
+    expect sheets[0].holds(grid_of(sheet))
+    expect sheet.labels.first_where(label => not sheets.any(area => area.holds(label.area)))?.words
+      is none
+    expect sheets.all(area => not sheet.words_in(area).is_empty())
+    for step in steps {
+      expect sheets.any(area => step.all(label => area.holds(label.area)))
+      expect step.all(label => label.type_size * scale >= 8.0 * 96.0 / 72.0)
+    }
+  }
+}
+
+// Names of many widths make steps of many heights, so the sheets end at many places.
+fn random_cast(edit rng: random.Rng, side: Side) -> Cast {
+  :listed(List.filled_by(rng.below(side + 1), _ => "W".repeat(1 + rng.below(20))))
+}
+
+test "a printed key has its grid and each step whole on one sheet, and no blank sheet" (
+  side: KeySide,
+  grade: Grade,
+  seed: u64,
+) {
+  set_time_limit(120s)
+  var rng = random.new(seed)
+  puzzle = maker.make(side, grade, seed) else panic("the search gave up")
+  expect_printable(puzzle, :invented)
+  expect_printable(puzzle, random_cast(edit rng, side))
+}
+
+test "so does the key of the largest grid, which takes several sheets" {
+  set_time_limit(120s)
+  puzzle = Puzzle.of(drawn(samples.largest_puzzle)) else panic("it has one answer")
+  var rng = random.new(1)
+  expect_printable(puzzle, :invented)
+  for _ in 0..20 { expect_printable(puzzle, random_cast(edit rng, 26)) }
+}
 
 fn lines_of(board: Board, step: Step) -> List<Html> {
   var prose = List<Html>(), y = 40
