@@ -6,6 +6,9 @@
   one at fault, and the message gives the new puzzle's line too, as that's the one to change.
 - **Should the message for an unknown kind of line list `last:`?** It still lists only `paper:`,
   `puzzle:` and `dog:`, since a run without a `last` line has to print just what it did before.
+- **Do the step numbers in a key's grid have to be 8 points too?** "Its steps" is taken to mean the
+  numbered sentences. The numbers in the grid shrink with its squares, so those on the dogs' badges
+  are under 8 points from about 11 by 11, and the rest from about 16 by 16.
 
 ## Rules that must always hold
 1. The printed answer is right: one dog in each row, column and yard, and no two dogs touch.
@@ -28,6 +31,7 @@
 12. Last issue's answer is that of the very puzzle that its size, grade and number give alone.
 13. Adding it changes none of the page's puzzles, and leaves their keys and the strip exactly as
     they were.
+14. A printed key has every step, whole and readable.
 
 ## Other rules
 - Every yard has at least two squares, since a yard of one gives its dog away.
@@ -36,6 +40,7 @@
 - The key always takes the easiest deduction that gets somewhere, even one that turns out not to be
   needed.
 - A hard puzzle of size 4 is refused, because trying every 4 by 4 board found none.
+- A key's picture has a gap wherever a printed sheet ends.
 - The folder is made if it's missing. Running the same options again replaces that puzzle's files.
 - The puzzle is saved after its keys, so it's never there without them.
 - A run that replaces a page removes the old page first, and saves the new one last. So if it fails

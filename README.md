@@ -16,6 +16,10 @@ It prints the grade, and saves three files in the folder that you name:
 | dogs-6x6-easy-42-key.svg | The answer, the grade and the deductions in order. Each square shows the step that settles it |
 | dogs-6x6-easy-42-key.txt | The key as text, to paste into an article |
 
+To print a key, open its picture in Chromium or Chrome and print it with the default settings, on A4
+or letter paper. It may take several sheets. The grid and each step are whole on one of them, and
+the steps' type is at least 8 points. A page's keys print in the same way.
+
 `--size` is 4 to 26. Up to 12 takes a second or less. 26 takes ten or twenty seconds, and at times a
 minute, and is best printed as a poster.
 
@@ -111,6 +115,8 @@ that the search will find a puzzle, or that a good file will be accepted.
   as wide as the others.
 - That the grid and the words fit on the page without overlapping, in Helvetica or Arial, and in
   the wider DejaVu Sans that a viewer may use in their place.
+- That a key prints as above. Tests work out where its sheets break, and a script prints keys from
+  Chromium if it's installed. No other browser is tried.
 - That a puzzle is never saved without its keys, even after a power cut or a disk fault.
 - That a page's file is accepted or refused as above, with the right line.
 - That the page and the strip have all their parts, at the sizes above, and that no words on them or

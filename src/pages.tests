@@ -289,7 +289,8 @@ test "so does the key of the largest grid, which takes several sheets" {
 
 fn lines_of(board: Board, step: Step) -> List<Html> {
   var prose = List<Html>(), y = 40
-  add_paragraph(edit prose, edit y, margin + 30, wording.explain(board, step), :invented)
+  lines = wrapped(wording.explain(board, step), margin + 30, :invented)
+  add_paragraph(edit prose, edit y, margin + 30, lines)
   prose
 }
 
