@@ -39,8 +39,12 @@ class Chromium:
 
     def open(self, path):
         self.call("Page.navigate", url=pathlib.Path(path).resolve().as_uri())
-        self.call("Runtime.evaluate", awaitPromise=True, expression="""new Promise(
+        self.evaluate("""new Promise(
             done => document.readyState == "complete" ? done() : addEventListener("load", done))""")
+
+    def evaluate(self, script):
+        answer = self.call("Runtime.evaluate", expression=script, awaitPromise=True, returnByValue=True)
+        return answer["result"].get("value")
 
     def next_message(self):
         while b"\0" not in self.unread:
