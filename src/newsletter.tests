@@ -3,7 +3,8 @@ import ./layout { Layout }
 import ./maker
 import ./printed { expect_legible, grids_of, grown }
 import ./request { Order }
-import ./sheet { Area, Font, Sheet }
+import ./samples { mixed_phrase, starts_right_to_left }
+import ./sheet { Area, Font, Label, Sheet }
 
 // Each has the longest caption that it could.
 fn grids_with(sides: [Int]) -> List<Grid> {
@@ -107,6 +108,12 @@ fn dogs_of(words: [(Text, Text)]) -> List<Dog> {
   List.filled_by(words.size, at => Dog { line: at + 1, name: words[at].0, note: words[at].1 })
 }
 
+// The label is a line of `whole`, and all of it runs the way that the first letter of `whole` does.
+fn expect_directed(label: Label, whole: Str) {
+  expect label.runs.all(run => run.words == label.words)
+  expect label.runs.any(run => run.is_right_to_left) == starts_right_to_left(whole)
+}
+
 // Below the grids, each dog's letter, name and note come in order, and the letter is by the name.
 fn expect_listed(sheet: Sheet, dogs: [Dog]) {
   grids_end = grids_of(sheet).map(grid => grid.area().bottom).max() else panic("there's no grid")
@@ -116,11 +123,13 @@ fn expect_listed(sheet: Sheet, dogs: [Dog]) {
     (letter, name) = (labels[at], labels[at + 1])
     expect letter.words == "{Char('A' + u8(yard))}" and name.words == dog.name
     expect letter.area.top == name.area.top and 0.0 < name.area.left - letter.area.right < 50.0
+    expect_directed(name, dog.name)
     at += 2
 
     var note = ""
     while note.size < dog.note.size {
       note.add(if note.is_empty() { labels[at].words } else { " {labels[at].words}" })
+      expect_directed(labels[at], dog.note)
       at += 1
     }
 
@@ -196,6 +205,17 @@ test "whatever the words, a page is legible or is refused" (seed: u32, paper: Pa
     // Only the widest letters can be too much.
     expect letters.starts_with("WW") or letters == "WM"
   }
+}
+
+test "each line of a name or a note runs the way that its first letter does" (
+  seed: u32,
+  paper: Paper,
+) {
+  set_time_limit(120s)
+  var rng = random.new(seed)
+  words =
+    List.filled_by(1 + rng.below(6), _ => (mixed_phrase(edit rng, 20), mixed_phrase(edit rng, 60)))
+  expect_fits(paper, grids_with([6]), dogs_of(words))
 }
 
 test "the dogs' type is larger where there's room, and the grids give way to a long list" {

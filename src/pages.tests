@@ -1,10 +1,11 @@
 import random
+import unicode
 import ./board { Cell, Index, Kind, Side, Unit }
 import ./deduction { Confinement, Deduction, Group }
 import ./layout { Layout }
 import ./maker
 import ./request { Paper }
-import ./samples { drawn }
+import ./samples { drawn, is_of_right_to_left_alphabet, mixed_phrase, starts_right_to_left }
 import ./sheet { Area, Font, Label, Printout, Sheet, gray_of }
 import ./solver { Grade, Step }
 
@@ -227,6 +228,36 @@ test "a key with listed dogs has every sentence, and fits the paper whatever the
   expect not words.contains("Archie")
   for at, step in puzzle.steps {
     expect words.contains(" {at + 1}. {wording.explain(puzzle.board, step, cast)}")
+  }
+}
+
+test "a name in a key is on one line, in its own direction, and can't reorder the English" (
+  seed: u32,
+) {
+  set_time_limit(120s)
+  var rng = random.new(seed)
+  puzzle = Puzzle.of(drawn("AABBB AABBB ACCBB DDEEB DDEEE")) else panic("it has one answer")
+  names = List.filled_by(5, _ => mixed_phrase(edit rng, 20))
+  steps = steps_of(Sheet.read(key_page(puzzle, "", :listed(names)), :dejavu))
+  for at, step in puzzle.steps {
+    lines = steps[at][1..]
+    sentence = wording.explain(puzzle.board, step, :listed(names))
+    expect lines.map(line => line.words).join(" ") == sentence
+    for name in names {
+      if name.char_list().any(unicode.is_letter) {
+        expect lines.sum(line => line.words.count(name)) == sentence.count(name)
+      }
+    }
+
+    for line in lines {
+      expect line.area.right <= F64(page_width - margin)
+      for run in line.runs {
+        expect names.has(run.words) and run.is_right_to_left == starts_right_to_left(run.words)
+      }
+
+      expect line.words.char_list().count(is_of_right_to_left_alphabet)
+        == line.runs.sum(run => run.words.char_list().count(is_of_right_to_left_alphabet))
+    }
   }
 }
 

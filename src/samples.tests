@@ -1,4 +1,6 @@
-// Boards and cells for the other tests, written as they'd be drawn.
+// Boards, cells and words for the other tests, written as they'd be drawn.
+import random
+import unicode
 import ./board { Board, Cell }
 
 // Reads rows such as "AABB ACCB …", in which each letter is a yard.
@@ -38,6 +40,27 @@ pub fn all_answers(board: Board) -> List<List<Cell>> {
   }
 
   partial
+}
+
+const mixed_words: List<Text> = [
+  "רקס", "ילדים!", "(מעורב)", "ريكس", "كلب،", "ﻻ", "ރެކްސް", "𞤀𞤣", "Rex", "Husky,", "Zoë?", "Рекс",
+  "3", "2.5", "٣", "؟", "!", "-", "(", ")", "🐶",
+]
+
+// Returns up to `max_size` characters of words that run either way, numbers and marks.
+pub fn mixed_phrase(edit rng: random.Rng, max_size: Int) -> Text {
+  words = List.filled_by(1 + rng.below(max_size / 3), _ => mixed_words[rng.below(mixed_words.size)])
+  unicode.first_graphemes(words.join(" "), max_size).trim()
+}
+
+// This knows only the alphabets of `mixed_phrase`.
+pub fn is_of_right_to_left_alphabet(letter: Char) -> Bool {
+  unicode.script(letter) is :hebrew | :arabic | :thaana | :adlam
+}
+
+pub fn starts_right_to_left(words: Str) -> Bool {
+  words.char_list().first_where(unicode.is_letter) is some(first)
+    and is_of_right_to_left_alphabet(first)
 }
 
 // A hard puzzle of the largest size, which would take too long to search for in a test.

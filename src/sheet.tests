@@ -13,7 +13,10 @@ pub fn Area.overlaps(self, other: Area) -> Bool {
   @left < other.right and other.left < @right and @top < other.bottom and other.top < @bottom
 }
 
-pub data Label { words: Text, area: Area, color: Text, type_size: F64 }
+// `runs` are the parts of `words` that have their own direction. The rest runs left to right.
+pub data Label { words: Text, runs: List<Run>, area: Area, color: Text, type_size: F64 }
+
+pub data Run { words: Text, is_right_to_left: Bool }
 
 // How a square of the grid, or the path of its heavy lines, is painted.
 pub data Coat { is_square: Bool, fill: Text, stroke: Text, stroke_width: F64, path: Text = "" }
@@ -157,12 +160,13 @@ fn Style.coat(self, is_square: Bool) -> Coat {
 fn Style.label(self, tag: Str) -> Label {
   (_, some(source)) = tag.trim_suffix("</text>").cut('>') else panic("no words in {tag}")
   expect not source.contains("<")
-  words = source
+  marked = source
     .replace("&#39;", "'")
     .replace("&quot;", "\"")
     .replace("&lt;", "<")
     .replace("&gt;", ">")
     .replace("&amp;", "&")
+  words = marked.replace("\u{2066}", "").replace("\u{2067}", "").replace("\u{2069}", "")
   width = width_of(words, @font_size, @font, @is_bold)
   left = number_in(tag, "x") - match @anchor {
     "middle" => width / 2.0
@@ -174,10 +178,30 @@ fn Style.label(self, tag: Str) -> Label {
   top = number_in(tag, "y") - 0.75 * @font_size
   Label {
     words,
+    runs: runs_in(marked),
     area: @area(left, top, width, 0.95 * @font_size),
     color: @fill,
     type_size: @font_size * @scale,
   }
+}
+
+// A run starts at U+2066 if it's left to right, or else at U+2067, and ends at U+2069.
+fn runs_in(marked: Str) -> List<Run> {
+  var runs = List<Run>(), is_open = false
+  for letter in marked.chars {
+    if letter is '\u{2066}' | '\u{2067}' | '\u{2069}' {
+      expect is_open == (letter == '\u{2069}')
+      is_open = not is_open
+      if is_open {
+        runs.push(Run { words: "", is_right_to_left: letter == '\u{2067}' })
+      }
+    } else if is_open {
+      runs[runs.size - 1].words.push_char(letter)
+    }
+  }
+
+  expect not is_open
+  runs
 }
 
 // These are the letters' widths, in thousandths of the font's size.
