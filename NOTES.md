@@ -32,6 +32,8 @@
 13. Adding it changes none of the page's puzzles, and leaves their keys and the strip exactly as
     they were.
 14. A printed key has every step, whole and readable.
+15. A dog's name and note read as I typed them, with nothing lost, out of order, overlapping or cut
+    off.
 
 ## Other rules
 - Every yard has at least two squares, since a yard of one gives its dog away.
@@ -55,6 +57,8 @@
   two accents on one letter. So is a name with nothing to see.
 - If the dogs' words can't fit, the line at fault is that of the first dog there's no room for.
   But if they'd all fit without last issue's answer, it's the `last` line. Words are never split.
+- A name is always on one line, in a key's picture too, even if it has spaces.
+- Names and notes line up on the left, whichever way they run.
 - On a page, the new grids are all about as wide as each other, whatever their sizes. The dogs' type
   is made larger only if that leaves the squares as they were, or at least 10 mm.
 - Last issue's answer is in a box at the foot of the page, beside the dogs' list or below it. Its

@@ -66,6 +66,10 @@ Printed at full size, the page has margins of at least 12 mm and squares of at l
 in last issue's answer. On the page and the strip, type is at least 8 points and heavy lines at
 least 0.5 mm.
 
+Each name and each note runs in the direction of its own first letter, on every line that it takes.
+So one that starts with a Hebrew or Arabic letter runs right to left. With no letter, it runs left
+to right. That holds for a name in a key's picture too, where the English around it keeps its order.
+
 A file that breaks these rules, or whose words can't fit, exits with 2. Nothing is saved, and the
 message gives the line. Ordinary English fits, but a full page of notes in another alphabet may not.
 Last issue's answer is refused in the same way if there's no room for it. There always is when it's
@@ -122,6 +126,8 @@ that the search will find a puzzle, or that a good file will be accepted.
 - That the page and the strip have all their parts, at the sizes above, and that no words on them or
   on their keys overlap or are cut off. Tests read them back in both fonts, with the fullest pages
   and the widest Latin letters. Other alphabets are given generous room, but their fonts vary.
+- That names and notes run in the right direction. Tests read back mixed alphabets, and a script
+  measures a few in Chromium if it's installed.
 - That last issue's answer has room where that's promised above, and that adding it leaves the keys
   and the strip as they were.
 - That a saved page has its own answers and keys beside it, after a kill, a power cut or a disk

@@ -2,6 +2,7 @@
 // is taken to be as wide as in Helvetica, Arial or DejaVu Sans, whichever is widest.
 import unicode
 import unicode/wrapping
+import ./direction
 
 pub type Weight = regular | bold
 
@@ -39,6 +40,7 @@ fn letter_width(letter: Char, weight: Weight) -> Int {
     // These signs are as wide as whole words.
     0xbf3..=0xbfa | 0x102a | 0x2e3a | 0x2e3b | 0xa9c1..=0xa9c5 | 0xfdfa..=0xfdfd => 1200
     0x12000..=0x1254f => 1200
+    _ if direction.is_mark(letter) => 0
     else => if unicode.char_width(letter) == 2 { 140 } else { 202 }
   }
 }

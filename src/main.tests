@@ -311,6 +311,38 @@ test "last issue's puzzle may be larger than the page's own" with scenarios {
   })
 }
 
+test "Hebrew and Arabic words are printed, and saved in a text key, just as they were typed"
+    with scenarios {
+  with_tool(() => {
+    write_file(
+      "march.txt",
+      """
+        puzzle: 6 easy 42
+        dog: רקס, מעורב Labrador, אוהב ילדים!
+        dog: ريكس, كلب Husky، يحب الأطفال!
+        dog: Bella, answers to בלה too!
+        """,
+    )
+    expect run_command("out --page march.txt") == CommandResult {
+      stdout: """
+        6 by 6, easy, no. 42
+        Grade: easy. It takes 8 steps, and each looks at just one yard, row or column.
+        Yard A: רקס
+        Yard B: ريكس
+        Yard C: Bella
+        Saved march-6x6-easy-42-key.txt
+        Saved march-6x6-easy-42-key.svg
+        Saved march-answers.svg
+        Saved march-page.svg
+
+        """,
+    }
+
+    expect read_file("out/march-6x6-easy-42-key.txt") is some(key)
+      and key.ends_with("yard A (רקס), so רקס sits at r1c4.\n")
+  })
+}
+
 test "each file has what its name says, with the puzzles that their numbers give alone"
     with scenarios {
   first = maker.make(6, :easy, 42) else panic("the search gave up")

@@ -2,6 +2,7 @@
 import markup
 import unicode/wrapping
 import ./board { Board }
+import ./direction
 import ./drawing { cell_size }
 import ./lettering
 import ./puzzle { Puzzle }
@@ -25,6 +26,9 @@ const sheet_margin = 50
 const line_characters = 84.0
 const title_size = 29
 
+// This stands for a space in a name until its sentence is wrapped. No name has a control character.
+const held_space = "\u{1}"
+
 // This is given the board and not the Puzzle, so it has no answer to give away.
 pub fn puzzle_page(board: Board, caption: Str) -> Text {
   center = page_width / 2
@@ -45,8 +49,9 @@ pub fn key_page(puzzle: Puzzle, caption: Str, cast: Cast = :invented) -> Text {
     add_paragraph(edit prose, edit y, margin, wrapped(words, margin, cast))
   }
 
+  shown = as_shown(cast)
   for at, step in puzzle.steps {
-    lines = wrapped(wording.explain(puzzle.board, step, cast), margin + step_indent, cast)
+    lines = wrapped(wording.explain(puzzle.board, step, shown), margin + step_indent, cast)
     y = start_on_one_sheet(y, lines.size)
     prose.push("""
       <text x="{margin + 22}" y="{y}" font-weight="bold" text-anchor="end">{at + 1}.</text>
@@ -93,12 +98,24 @@ pub fn has_room_for(name: Str) -> Bool {
   lettering.width("({name}),", prose_size) <= grid_width - step_indent
 }
 
+// Gives each listed name its own direction, and keeps it on one line.
+fn as_shown(cast: Cast) -> Cast {
+  :listed(names) = cast else return cast
+  :listed(names.map(name => direction.marked(name, name).replace(" ", held_space)))
+}
+
 // Breaks the words into lines that start at x.
 fn wrapped(words: Str, x: Int, cast: Cast) -> List<Text> {
   match cast {
     :invented => wrapping.at_spaces(words, line_characters, word => F64(word.char_count()))
     // A listed name may be all wide letters, so counting them won't do.
-    :listed(_) => lettering.wrapped(words, prose_size, page_width - margin - x)
+    :listed(_) => {
+      lines = wrapping.at_spaces(words, F64(page_width - margin - x), word => {
+        F64(lettering.width(word.replace(held_space, " "), prose_size))
+      })
+
+      lines.map(line => line.replace(held_space, " "))
+    }
   }
 }
 

@@ -1,5 +1,6 @@
 // Lays out a page's list of dogs. Lengths are in tenths of a millimeter.
 import markup
+import ./direction
 import ./drawing
 import ./lettering
 import ./press { Style, TypeSize, line_height, smallest_type }
@@ -65,9 +66,11 @@ fn arranged(dogs: [Dog], width: Int, size: TypeSize, columns: Int, place: NotePl
     note = if dog.note.is_empty() { [] } else { lettering.wrapped(dog.note, size, note_width) }
     if note.any(row => lettering.width(row, size) > note_width) { return none }
 
+    name = direction.marked(dog.name, dog.name)
+    rows = note.map(row => direction.marked(row, dog.note))
     parts.push(tag(left, top, size, yard))
-    parts.push(press.line(left + name_x, top, Style { size, weight: :bold }, dog.name))
-    parts.push(press.lines(left + note_x, top + note_y, Style { size }, note))
+    parts.push(press.line(left + name_x, top, Style { size, weight: :bold }, name))
+    parts.push(press.lines(left + note_x, top + note_y, Style { size }, rows))
     bottom = max(bottom, top + max(line_height(size), note_y + note.size * line_height(size)))
   }
 
