@@ -343,6 +343,65 @@ test "Hebrew and Arabic words are printed, and saved in a text key, just as they
   })
 }
 
+test "Korean and Japanese words are accepted on a nearly empty page" with scenarios {
+  (words, name) = each(
+    ("백설공주님멍멍짱", "백설공주님멍멍짱"),
+    ("ポ".repeat(20), "ポ".repeat(20)),
+    (
+      "ポチ, とても人なつっこい柴犬の男の子です。散歩とボール遊びが大好きで、猫とも仲良しです。",
+      "ポチ",
+    ),
+  )
+  with_tool(() => {
+    write_file("may.txt", "puzzle: 6 easy 42\ndog: {words}\n")
+    expect run_command("out --page may.txt") == CommandResult {
+      stdout: """
+        6 by 6, easy, no. 42
+        Grade: easy. It takes 8 steps, and each looks at just one yard, row or column.
+        Yard A: {name}
+        Saved may-6x6-easy-42-key.txt
+        Saved may-6x6-easy-42-key.svg
+        Saved may-answers.svg
+        Saved may-page.svg
+
+        """,
+    }
+  })
+}
+
+test "the largest puzzle has room for the longest Korean, Japanese and Chinese words"
+    with scenarios {
+  names = ["ポ".repeat(20), "백설공주님멍멍짱백설공주님멍멍짱백설공주", "大".repeat(20), "ポチ"]
+  with_tool(() => {
+    write_file(
+      "july.txt",
+      """
+        paper: letter
+        puzzle: 16 medium 3
+        dog: {names[0]}, とても人なつっこい柴犬の男の子です。散歩とボール遊びが大好きで、猫とも仲良しです。とても人なつっこい柴犬の男の子です。。
+        dog: {names[1]}, {"산책을좋아하는착한강아지".repeat(5)}
+        dog: {names[2]}, {"这只小狗很友好，喜欢散步和玩球。".repeat(3)}它也很喜欢小朋友和小猫。
+        dog: {names[3]}, {"パピプペポ".repeat(12)}
+        """,
+    )
+    expect run_command("out --page july.txt") == CommandResult {
+      stdout: """
+        16 by 16, medium, no. 3
+        Grade: medium. It takes 26 steps, and at least one asks where a dog would crowd out another.
+        Yard A: {names[0]}
+        Yard B: {names[1]}
+        Yard C: {names[2]}
+        Yard D: {names[3]}
+        Saved july-16x16-medium-3-key.txt
+        Saved july-16x16-medium-3-key.svg
+        Saved july-answers.svg
+        Saved july-page.svg
+
+        """,
+    }
+  })
+}
+
 test "each file has what its name says, with the puzzles that their numbers give alone"
     with scenarios {
   first = maker.make(6, :easy, 42) else panic("the search gave up")
@@ -388,6 +447,7 @@ test "a file that breaks the rules is refused, and nothing is saved" with scenar
     ("puzzle: 10 easy 1\npuzzle: 6 easy 42\n", "line 2"),
     ("puzzle: 4 easy 1\ndog: {"\u{fdfd}".repeat(4)}", "line 2: this name is too wide"),
     ("puzzle: 4 easy 1\ndog: Rex, {"\u{fdfd}".repeat(60)}", "line 2: there's no room"),
+    ("puzzle: 6 easy 42\ndog: {"멍".repeat(21)}\n", "line 2: a name can have at most 20"),
     ("", "a page needs"),
     ("last: 8 hard 7\npuzzle: 6 easy 42\n\nlast: 7 easy 1\n", "line 4"),
     ("puzzle: 6 easy 42\nlast: 17 easy 1\n", "line 2"),
