@@ -1,9 +1,10 @@
 import random
+import unicode
 import ./layout { Layout }
 import ./maker
 import ./printed { expect_legible, grids_of, grown }
 import ./request { Order }
-import ./samples { mixed_phrase, starts_right_to_left }
+import ./samples { east_asian_phrase, mixed_phrase, starts_right_to_left }
 import ./sheet { Area, Font, Label, Sheet }
 
 // Each has the longest caption that it could.
@@ -114,6 +115,15 @@ fn expect_directed(label: Label, whole: Str) {
   expect label.runs.any(run => run.is_right_to_left) == starts_right_to_left(whole)
 }
 
+// Where there's no space, a line ends only between Korean, Japanese or Chinese characters.
+fn expect_good_break(before: Str, after: Str) {
+  (last, next) = (before.char_list().reversed()[0], after.char_list()[0])
+  expect Int(last) > 0x1100 and last != '「'
+  expect next == '「' or unicode.script(next) is :han | :hiragana | :katakana | :hangul | :bopomofo
+  expect unicode.grapheme_count("{before}{after}")
+    == unicode.grapheme_count(before) + unicode.grapheme_count(after)
+}
+
 // Below the grids, each dog's letter, name and note come in order, and the letter is by the name.
 fn expect_listed(sheet: Sheet, dogs: [Dog]) {
   grids_end = grids_of(sheet).map(grid => grid.area().bottom).max() else panic("there's no grid")
@@ -128,7 +138,14 @@ fn expect_listed(sheet: Sheet, dogs: [Dog]) {
 
     var note = ""
     while note.size < dog.note.size {
-      note.add(if note.is_empty() { labels[at].words } else { " {labels[at].words}" })
+      line = labels[at].words
+      if dog.note.get(note.size) == ' ' {
+        note.add(" ")
+      } else if not note.is_empty() {
+        expect_good_break(note, line)
+      }
+
+      note.add(line)
       expect_directed(labels[at], dog.note)
       at += 1
     }
@@ -216,6 +233,50 @@ test "each line of a name or a note runs the way that its first letter does" (
   words =
     List.filled_by(1 + rng.below(6), _ => (mixed_phrase(edit rng, 20), mixed_phrase(edit rng, 60)))
   expect_fits(paper, grids_with([6]), dogs_of(words))
+}
+
+test "one or two puzzles have room for any four dogs in Korean, Japanese or Chinese" (
+  seed: u32,
+  paper: Paper,
+) {
+  set_time_limit(120s)
+  var rng = random.new(seed)
+  sides: List<Int> = if rng.below(2) == 0 {
+    [16 - rng.below(2) * rng.below(13)]
+  } else {
+    [9, 4 + rng.below(6)]
+  }
+
+  words = List.filled_by(
+    4,
+    _ => (
+      east_asian_phrase(edit rng, 20 - rng.below(2) * rng.below(20)),
+      east_asian_phrase(edit rng, 60 - rng.below(2) * rng.below(60)),
+    ),
+  )
+  expect_fits(paper, grids_with(sides), dogs_of(words))
+}
+
+test "so they do for the notes that are hardest to break, or take the most lines" {
+  note = each(
+    "ﾎﾟ{"。".repeat(59)}",
+    "「".repeat(60),
+    "犬W".repeat(30),
+    "犬♪".repeat(30),
+    "犬 {"ﾎﾟ".repeat(56)} 犬",
+  )
+  expect_fits(each(Paper.all), grids_with([16]), dogs_of(List.filled(4, ("ﾎﾟ".repeat(20), note))))
+}
+
+test "wherever a note has a 。 or a 、, even after a space, it doesn't start a line" {
+  set_time_limit(120s)
+  stop = each("。", "、", " 。", " 、")
+  for before in 1..58 {
+    dogs = dogs_of([("ポチ", "{"犬".repeat(before)}{stop}{"犬".repeat(58 - before)}")])
+    sheet = Sheet.read(page(:a4, grids_with([4]), dogs), :helvetica)
+    expect_listed(sheet, dogs)
+    expect not sheet.labels.any(label => label.words.starts_with(stop.trim()))
+  }
 }
 
 test "the dogs' type is larger where there's room, and the grids give way to a long list" {

@@ -5,7 +5,9 @@ import ./deduction { Confinement, Deduction, Group }
 import ./layout { Layout }
 import ./maker
 import ./request { Paper }
-import ./samples { drawn, is_of_right_to_left_alphabet, mixed_phrase, starts_right_to_left }
+import ./samples {
+  drawn, east_asian_phrase, is_of_right_to_left_alphabet, mixed_phrase, starts_right_to_left,
+}
 import ./sheet { Area, Font, Label, Printout, Sheet, gray_of }
 import ./solver { Grade, Step }
 
@@ -258,6 +260,20 @@ test "a name in a key is on one line, in its own direction, and can't reorder th
       expect line.words.char_list().count(is_of_right_to_left_alphabet)
         == line.runs.sum(run => run.words.char_list().count(is_of_right_to_left_alphabet))
     }
+  }
+}
+
+test "a key has room for any Korean, Japanese or Chinese name, whole" (seed: u32) {
+  set_time_limit(120s)
+  var rng = random.new(seed)
+  puzzle = Puzzle.of(drawn("AABBB AABBB ACCBB DDEEB DDEEE")) else panic("it has one answer")
+  names = List.filled_by(5, _ => east_asian_phrase(edit rng, 20))
+  expect names.first_where(name => not has_room_for(name)) is none
+  sheet = Sheet.read(key_page(puzzle, "", :listed(names)), :dejavu)
+  expect_on_the_paper(sheet)
+  for at, step in steps_of(sheet) {
+    expect step[1..].map(line => line.words).join(" ")
+      == wording.explain(puzzle.board, puzzle.steps[at], :listed(names))
   }
 }
 

@@ -63,6 +63,44 @@ pub fn starts_right_to_left(words: Str) -> Bool {
     and is_of_right_to_left_alphabet(first)
 }
 
+// The letters come composed and in parts, half as wide and with a variant's selector.
+const east_asian_bits: List<Text> = [
+  "犬",
+  "𠮷",
+  "葛\u{e0100}",
+  "の",
+  "ポ",
+  "ホ\u{309a}",
+  "か\u{309a}",
+  "ﾎﾟ",
+  "ー",
+  "ㄅ",
+  "멍",
+  "\u{1106}\u{1165}\u{11bc}",
+  "\u{1112}\u{119e}\u{11ab}",
+  "ㅋ",
+  "。",
+  "、",
+  "！",
+  "「",
+  "」",
+  "犬\u{3000}",
+  "犬 ",
+  "犬 。",
+  "ン♪ン",
+  "あ…あ",
+  "3歳",
+  "Labrador",
+]
+
+// Returns `size` characters of Korean, Japanese or Chinese, or one fewer. They're of just a few
+// kinds, so that some phrases are all wide letters, or all marks that can't start a line.
+pub fn east_asian_phrase(edit rng: random.Rng, size: Int) -> Text {
+  bits = rng.sample(east_asian_bits, 1 + rng.below(5))
+  words = List.filled_by(size, _ => bits[rng.below(bits.size)]).join("")
+  unicode.trim(unicode.first_graphemes(words, size))
+}
+
 // A hard puzzle of the largest size, which would take too long to search for in a test.
 pub const largest_puzzle = """
   AAAAAABBBBCCCCCDDDDDDDDDDD AAEABBBFBBCCCDDDCDCCDDDGGH EEEAABBFFFCDCCDCCCCDDDGGHH

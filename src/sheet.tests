@@ -300,12 +300,18 @@ const dejavu_bold_widths: List<(Int, Text)> = [
 ]
 
 pub fn width_of(words: Str, font_size: F64, font: Font, is_bold: Bool) -> F64 {
-  // An accent takes no room of its own.
-  letters = unicode.nfd(words).char_list().filter(letter => unicode.char_width(letter) > 0)
+  // An accent takes no room of its own, and nor do the later parts of a Korean syllable.
+  letters = unicode.nfd(words)
+    .char_list()
+    .filter(letter => unicode.char_width(letter) > 0 or is_half_width(letter))
   font_size * F64(letters.sum(letter => letter_width(letter, font, is_bold))) / 1000.0
 }
 
+fn is_half_width(letter: Char) -> Bool { letter is '｡'..='ﾟ' }
+
 fn letter_width(letter: Char, font: Font, is_bold: Bool) -> Int {
+  if is_half_width(letter) { return 500 }
+
   widths = match font {
     :helvetica => if is_bold { helvetica_bold_widths } else { helvetica_widths }
     :dejavu => if is_bold { dejavu_bold_widths } else { dejavu_widths }
