@@ -56,8 +56,12 @@
 - A name or a note is refused if it has a control character, such as a tab, or a pile of more than
   two accents on one letter. So is a name with nothing to see.
 - If the dogs' words can't fit, the line at fault is that of the first dog there's no room for.
-  But if they'd all fit without last issue's answer, it's the `last` line. Words are never split.
+  But if they'd all fit without last issue's answer, it's the `last` line.
 - A name is always on one line, in a key's picture too, even if it has spaces.
+- A run of Korean, Japanese or Chinese is only broken if it's too long for a line of its own. It may
+  break after a sign such as ♪ or …, but not after an opening bracket, or before a mark such as ！,
+  」 or ー.
+- If there's a space before a 。 or a 、, it starts a line only when the page has no other way to fit.
 - Names and notes line up on the left, whichever way they run.
 - On a page, the new grids are all about as wide as each other, whatever their sizes. The dogs' type
   is made larger only if that leaves the squares as they were, or at least 10 mm.

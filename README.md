@@ -72,6 +72,9 @@ to right. That holds for a name in a key's picture too, where the English around
 
 A file that breaks these rules, or whose words can't fit, exits with 2. Nothing is saved, and the
 message gives the line. Ordinary English fits, but a full page of notes in another alphabet may not.
+Korean, Japanese and Chinese fit when the page has one or two puzzles, up to four dogs and no `last`
+line. A note may go on to a new line between two of their characters, though not just before 。 or
+、. Names, and words in other alphabets, are never split.
 Last issue's answer is refused in the same way if there's no room for it. There always is when it's
 up to 9 by 9 and the page has up to four dogs, in ordinary English.
 A file that can't be read exits with 1.
@@ -126,6 +129,8 @@ that the search will find a puzzle, or that a good file will be accepted.
 - That the page and the strip have all their parts, at the sizes above, and that no words on them or
   on their keys overlap or are cut off. Tests read them back in both fonts, with the fullest pages
   and the widest Latin letters. Other alphabets are given generous room, but their fonts vary.
+- That Korean, Japanese and Chinese have room where that's promised above. Tests count each
+  character as a square, and haven't measured a real font.
 - That names and notes run in the right direction. Tests read back mixed alphabets, and a script
   measures a few in Chromium if it's installed.
 - That last issue's answer has room where that's promised above, and that adding it leaves the keys

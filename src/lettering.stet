@@ -40,22 +40,90 @@ fn letter_width(letter: Char, weight: Weight) -> Int {
     // These signs are as wide as whole words.
     0xbf3..=0xbfa | 0x102a | 0x2e3a | 0x2e3b | 0xa9c1..=0xa9c5 | 0xfdfa..=0xfdfd => 1200
     0x12000..=0x1254f => 1200
+    // These are half as wide, but the box that a viewer shows for a missing letter may not be.
+    0xff61..=0xffdc => 80
+    _ if is_east_asian(letter) => 100
     _ if direction.is_mark(letter) => 0
     else => if unicode.char_width(letter) == 2 { 140 } else { 202 }
   }
 }
 
+// Whether it's a Korean, Japanese or Chinese letter or mark. Their fonts draw each within a square.
+fn is_east_asian(letter: Char) -> Bool {
+  // These are emoji, which are wider.
+  if letter is '〰' | '〽' | '🈀' { return false }
+
+  Int(letter) is 0x3000..=0x30ff | 0xff01..=0xffe6
+    or unicode.script(letter) is :han | :hiragana | :katakana | :hangul | :bopomofo
+}
+
+// Whether a letter, in NFD, is drawn in the same square as the one before it.
+table shares_square(before: Int, letter: Int) -> Bool {
+  // The vowel of a Korean syllable, and then its last consonant.
+  0x1100..=0x115f or 0xa960..=0xa97c   | 0x1160..=0x11a7 or 0xd7b0..=0xd7c6   => true
+  0x1160..=0x11a7 or 0xd7b0..=0xd7c6   | 0x11a8..=0x11ff or 0xd7cb..=0xd7fb   => true
+  // The mark that makes ホ into ボ or ポ.
+  0x3041..=0x30ff or 0x31f0..=0x31ff   | 0x3099..=0x309a                      => true
+  // A selector, which picks a Chinese character's shape.
+  0x3400..=0x9fff or 0x20000..=0x3ffff | 0xfe00..=0xfe02 or 0xe0100..=0xe01ef => true
+  _                                    | _                                    => false
+}
+
 // Returns a width that the words won't exceed, in the same units as `type_size`.
 pub fn width(words: Str, type_size: Int, weight: Weight = :regular) -> Int {
-  hundredths = unicode.nfd(words).char_list().sum(letter => letter_width(letter, weight))
+  var hundredths = 0, before = ' '
+  for letter in unicode.nfd(words).chars {
+    if not shares_square(Int(before), Int(letter)) { hundredths += letter_width(letter, weight) }
+    before = letter
+  }
 
   // The extra 2% is for kerning, and for a viewer that rounds each letter's width.
   (hundredths * type_size * 102).ceil_div(100 * 100)
 }
 
-// Breaks the words into lines at their spaces. A word that's wider than `room` gets its own line.
+// Breaks the words into lines at their spaces. A word that's wider than `room` gets its own line,
+// or several if it's Korean, Japanese or Chinese.
 pub fn wrapped(words: Str, type_size: Int, room: Int) -> List<Text> {
-  wrapping.at_spaces(words, F64(room), word => F64(width(word, type_size)))
+  var lines = List<Text>()
+  for row in wrapping.at_spaces(words, F64(room), word => F64(width(word, type_size))) {
+    var line = ""
+    for piece in pieces_of(row) {
+      if not line.is_empty() and width("{line}{piece}", type_size) > room {
+        lines.push(replace(edit line, ""))
+      }
+
+      line.add(piece)
+    }
+
+    lines.push(line)
+  }
+
+  lines
+}
+
+// Cuts the words wherever a line may end without a space.
+fn pieces_of(words: Str) -> List<Text> {
+  var pieces: List<Text> = [""], before = ' '
+  for character in unicode.graphemes(words) {
+    letter = character.char_list()[0]
+    if may_end_line(before) and may_start_line(letter) { pieces.push("") }
+    pieces[pieces.size - 1].add(character)
+    before = letter
+  }
+
+  pieces
+}
+
+// A sign such as ♪ or … may, since these languages use them with no space.
+fn may_end_line(letter: Char) -> Bool {
+  if unicode.category(letter) is :open_punctuation | :initial_punctuation { return false }
+  is_east_asian(letter) or (Int(letter) > 127 and unicode.is_punctuation_or_symbol(letter))
+}
+
+// This leaves out 。 and 、, and other marks that belong with what's before them, such as ！ and
+// ー.
+fn may_start_line(letter: Char) -> Bool {
+  is_east_asian(letter) and unicode.category(letter) is :other_letter | :open_punctuation
 }
 
 // Whether a letter has so many accents that they could reach the line above or below.

@@ -66,7 +66,7 @@ pub fn page(paper: Paper, grids: [Grid], dogs: [Dog], last: Entry? = none) -> Te
 }
 
 // Chooses how to put the dogs and any last answer below `count` grids, of which the largest has
-// this side. Roomy squares matter most, then large type, and then larger grids.
+// this side. Well-broken notes matter most, then roomy squares, large type and larger grids.
 fn fitted_roster(
   paper: Paper,
   count: Int,
@@ -84,6 +84,7 @@ fn fitted_roster(
     .filter(list => square_above(list, paper, count, side) >= min_square)
     .max_by(
       list => (
+        not list.has_stray_stop,
         min(square_above(list, paper, count, side), roomy_square),
         list.type_size,
         -list.height,

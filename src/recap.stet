@@ -42,7 +42,7 @@ pub fn choices(last: Entry, dogs: [Dog], width: Int) -> List<Roster> {
 
 fn with_panel(list: Roster, panel: Panel, left: Int, top: Int) -> Roster {
   Roster {
-    type_size: list.type_size,
+    ..list,
     height: max(list.height, top + panel.height),
     picture: Html.join([list.picture, press.placed(left, top, panel.picture)]),
   }

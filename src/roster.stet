@@ -13,8 +13,9 @@ const heading_words = "Meet the dogs in these yards"
 const heading_size = 40
 const heading_height = 80
 
-// `picture` has its top left corner at the origin.
-pub data Roster { type_size: TypeSize, height: Int, picture: Html }
+// `picture` has its top left corner at the origin. A stray stop is a 。 or a 、 that starts a line,
+// which it can only do after a space.
+pub data Roster { type_size: TypeSize, height: Int, picture: Html, has_stray_stop: Bool = false }
 
 type NotePlace = beside_name | below_name
 
@@ -60,11 +61,15 @@ fn arranged(dogs: [Dog], width: Int, size: TypeSize, columns: Int, place: NotePl
 
   note_width = column_width - note_x
   var parts: List<Html> = [heading(width)], top = heading_height, bottom = heading_height
+  var has_stray_stop = false
   for yard, dog in dogs {
     if yard > 0 and yard % columns == 0 { top = bottom + size / 4 }
     left = yard % columns * (column_width + gutter)
     note = if dog.note.is_empty() { [] } else { lettering.wrapped(dog.note, size, note_width) }
     if note.any(row => lettering.width(row, size) > note_width) { return none }
+    for at in 1..note.size {
+      if note[at].starts_with("。") or note[at].starts_with("、") { has_stray_stop = true }
+    }
 
     name = direction.marked(dog.name, dog.name)
     rows = note.map(row => direction.marked(row, dog.note))
@@ -74,7 +79,7 @@ fn arranged(dogs: [Dog], width: Int, size: TypeSize, columns: Int, place: NotePl
     bottom = max(bottom, top + max(line_height(size), note_y + note.size * line_height(size)))
   }
 
-  Roster { type_size: size, height: bottom, picture: Html.join(parts) }
+  Roster { type_size: size, height: bottom, picture: Html.join(parts), has_stray_stop }
 }
 
 fn heading(width: Int) -> Html {
