@@ -595,10 +595,23 @@ test "a file that's refused leaves the old page as it was" with scenarios {
   })
 }
 
-test "two runs that save the same page take turns" with scenarios {
+test "a page is saved in a folder however it's spelled, as a single puzzle is" with scenarios {
+  folder = each("out/.", "out/./", "out//.", "out/./.", "./out/", "out/../out/.", "out/in/..")
+  with_tool(() => {
+    write_file("april.txt", "puzzle: 6 easy 42\ndog: Bella, beagle, loves laps\ndog: Buddy\n")
+    if folder.contains("..") { write_file("out/in/other", "") }
+    result = run_command("{folder} --page april.txt")
+    expect result.exit_code == 0 and read_file("out/april-page.svg") is not none
+    expect result == run_command("plain --page april.txt")
+    expect run_command("{folder} --size 4 --grade easy --seed 1").exit_code == 0
+    expect saved_files() == whole_files()
+  })
+}
+
+test "two runs that save the same page take turns, however each spells the folder" with scenarios {
   set_time_limit(120s)
   with_tool(() => {
     write_both_requests()
-    check_concurrent(old_page, new_page)
+    check_concurrent(old_page, "{each("out", "out/.")} --page new/may.txt")
   })
 }

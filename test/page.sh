@@ -35,5 +35,15 @@ mkdir with without
 diff -x may.txt -x may-page.svg without with
 [ "$(grep -c '<ellipse' with/may-page.svg)" -eq $(($(grep -c '<ellipse' without/may-page.svg) + 16)) ]
 
+# A folder that works for a single puzzle works for a page.
+mkdir -p spelled/in
+ln -s spelled link
+echo 'puzzle: 4 easy 1' > small.txt
+for folder in spelled/. spelled/in/../. link link/. "$PWD/spelled/."; do
+  "$PROGRAM" "$folder" --size 4 > /dev/null
+  "$PROGRAM" "$folder" --page small.txt > /dev/null
+  rm spelled/small-page.svg
+done
+
 # Nothing else is left in the folder.
 [ "$(ls -A out | wc -l)" -eq 14 ]
