@@ -34,6 +34,7 @@
 14. A printed key has every step, whole and readable.
 15. A dog's name and note read as I typed them, with nothing lost, out of order, overlapping or cut
     off.
+16. A folder that works for a single puzzle works for a page.
 
 ## Other rules
 - Every yard has at least two squares, since a yard of one gives its dog away.
@@ -47,7 +48,7 @@
 - The puzzle is saved after its keys, so it's never there without them.
 - A run that replaces a page removes the old page first, and saves the new one last. So if it fails
   while saving, there may be no page. Keys of puzzles that are no longer on the page are left alone.
-- Runs that save pages in one folder take turns.
+- Runs that save pages in one folder take turns, however each spells it.
 - A page's FILE is UTF-8. One that isn't can't be read, so it exits with 1.
 - Its words, such as `paper`, `a4` and `easy`, are in lower case.
 - A FILE whose only dot comes first, such as `.may`, has no extension.

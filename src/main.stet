@@ -69,7 +69,7 @@ fn make_puzzle(folder: Path, side: Side, grade: Grade, seed: u64) -> u8 {
 // There's no page while they change, and the lock keeps another run from saving one meanwhile.
 fn save_edition(folder: Path, made: Edition) {
   io.make_folders(folder)
-  _lock = io.lock("{folder}/")
+  _lock = io.Folder.open_to_edit(folder).lock()
   io.remove("{folder}/{made.page.name}")
   for file in made.companions { io.save("{folder}/{file.name}", file.contents) }
   io.save("{folder}/{made.page.name}", made.page.contents)
