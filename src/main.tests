@@ -453,6 +453,10 @@ test "a file that breaks the rules is refused, and nothing is saved" with scenar
     ("puzzle: 6 easy 42\nlast: 17 easy 1\n", "line 2"),
     ("last: 8 hard 7\n", "a page needs"),
     (
+      "puzzle: 6 easy 42\nLast: 8 hard 7\n",
+      "line 2: a line has to start with `paper:`, `puzzle:`, `last:` or `dog:`\n",
+    ),
+    (
       "last: 8 hard 7\npuzzle: 4 easy 1\ndog: Bella\ndog: Buddy\ndog: Rex\ndog: Pip\ndog: Tank\n",
       "line 7",
     ),
