@@ -37,31 +37,34 @@ pub fn Fault.message(self) -> Text {
   if @line is some(line) { "line {line}: {@problem}" } else { @problem }
 }
 
+// The word that starts a line of the file.
+type LineKind = paper | puzzle | last | dog
+
 pub fn Request.read(text: Str) -> Request {
   var paper: Paper? = none, orders = List<Order>(), last: Order? = none, dogs = List<Dog>()
   for at, words in text.lines() {
     line = at + 1
     if unicode.trim(words).is_empty() { continue }
-    (kind, some(value)) = words.cut(':') else fail unknown_kind(line)
-    match unicode.trim(kind) {
-      "paper" => {
+    (word, some(value)) = words.cut(':') else fail unknown_kind(line)
+    kind = LineKind.from_name(unicode.trim(word)) else fail unknown_kind(line)
+    match kind {
+      :paper => {
         if paper is not none { fail Fault { line, problem: "the paper was already given" } }
         paper = Paper.from_name(unicode.trim(value))
           else fail Fault { line, problem: "the paper has to be a4 or letter" }
       }
-      "puzzle" => {
+      :puzzle => {
         orders.push(read_order(line, value))
         if crowding(orders) is some(problem) { fail Fault { line, problem } }
       }
-      "last" => {
+      :last => {
         if last is not none {
           fail Fault { line, problem: "last issue's puzzle was already given" }
         }
 
         last = read_order(line, value)
       }
-      "dog" => dogs.push(read_dog(line, value))
-      else => fail unknown_kind(line)
+      :dog => dogs.push(read_dog(line, value))
     }
   }
 

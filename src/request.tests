@@ -61,6 +61,11 @@ test "a wrong line is refused by its number" {
   expect message.starts_with("line 3: ") and message.contains(problem)
 }
 
+test "an unknown kind of line is told every kind that there is" {
+  message = refusal(each("cat: Tom", "Last: 8 hard 7", "Bella", ": 6 easy 42"))
+  for kind in LineKind.all { expect message.contains("`{kind.name}:`") }
+}
+
 test "an accent doesn't count as a character" {
   letter = each("e", "é", "e\u{301}")
   expect refusal("puzzle: 4 easy 1\ndog: {letter.repeat(20)}, {letter.repeat(60)}") == ""
