@@ -1,11 +1,6 @@
 # Notes
 
 ## Open questions about the spec
-- **May last issue's answer be the same as a new puzzle's?** The ticket doesn't say, but the page
-  would then give that puzzle away, against rules 7 and 9. So it's refused. The `last` line is the
-  one at fault, and the message gives the new puzzle's line too, as that's the one to change.
-- **Should the message for an unknown kind of line list `last:`?** It still lists only `paper:`,
-  `puzzle:` and `dog:`, since a run without a `last` line has to print just what it did before.
 - **Do the step numbers in a key's grid have to be 8 points too?** "Its steps" is taken to mean the
   numbered sentences. The numbers in the grid shrink with its squares, so those on the dogs' badges
   are under 8 points from about 11 by 11, and the rest from about 16 by 16.
@@ -64,6 +59,8 @@
   」 or ー.
 - If there's a space before a 。 or a 、, it starts a line only when the page has no other way to fit.
 - Names and notes line up on the left, whichever way they run.
+- If last issue's answer is the same as a new puzzle's, the `last` line is the one at fault. The
+  message gives the new puzzle's line too, as that's the one to change.
 - On a page, the new grids are all about as wide as each other, whatever their sizes. The dogs' type
   is made larger only if that leaves the squares as they were, or at least 10 mm.
 - Last issue's answer is in a box at the foot of the page, beside the dogs' list or below it. Its

@@ -79,7 +79,7 @@ pub fn Request.read(text: Str) -> Request {
 }
 
 fn unknown_kind(line: Int) -> Fault {
-  Fault { line, problem: "a line has to start with `paper:`, `puzzle:` or `dog:`" }
+  Fault { line, problem: "a line has to start with `paper:`, `puzzle:`, `last:` or `dog:`" }
 }
 
 fn read_order(line: Int, value: Str) -> Order {
