@@ -72,12 +72,13 @@ to right. That holds for a name in a key's picture too, where the English around
 
 A file that breaks these rules, or whose words can't fit, exits with 2. Nothing is saved, and the
 message gives the line. Ordinary English fits, but a full page of notes in another alphabet may not.
-Korean, Japanese and Chinese fit when the page has one or two puzzles, up to four dogs and no `last`
-line. A note may go on to a new line between two of their characters, though not just before 。 or
-、. Names, and words in other alphabets, are never split.
 Last issue's answer is refused in the same way if there's no room for it. There always is when it's
 up to 9 by 9 and the page has up to four dogs, in ordinary English.
 A file that can't be read exits with 1.
+
+Korean, Japanese and Chinese fit when the page has one or two puzzles, up to four dogs and no `last`
+line. A note may go on to a new line between two of their characters, though not just before 。 or
+、. Names, and words in other alphabets, are never split.
 
 Running it again removes the old page first and saves the new one last, so a run that fails while
 saving may leave no page. A file that's called dogs, such as dogs.txt or Dogs.md, exits with 2, since
