@@ -29,6 +29,21 @@ test "it saves the puzzle's files, and prints its grade" with scenarios {
   })
 }
 
+test "a puzzle is 8 by 8 and medium unless the options say otherwise" with scenarios {
+  with_tool(() => {
+    expect run_command("out --seed 7") == CommandResult {
+      stdout: """
+        8 by 8, medium, no. 7
+        Grade: medium. It takes 13 steps, and at least one asks where a dog would crowd out another.
+        Saved dogs-8x8-medium-7-key.txt
+        Saved dogs-8x8-medium-7-key.svg
+        Saved dogs-8x8-medium-7-puzzle.svg
+
+        """,
+    }
+  })
+}
+
 test "a random puzzle can be made again from its number" with scenarios {
   with_tool(() => {
     first = run_command("a")
@@ -48,11 +63,14 @@ test "a request that can't be met is refused" with scenarios {
     ("out --grade fiendish", "one of easy, medium, hard"),
     ("out --seed -1", "--seed"),
     ("out --size 4 --grade hard", "a hard puzzle needs a --size of at least 5"),
+    ("out --size 4 --grade hard --seed 1", "at least 5"),
   )
   with_tool(() => {
+    before = file_count()
     result = run_command(arguments)
     expect result.exit_code == 2 and result.stdout == ""
     expect result.stderr.contains(message)
+    expect file_count() == before
   })
 }
 
@@ -154,6 +172,24 @@ test "a page of the largest puzzle, named after a file in a folder" with scenari
         Saved 2027.04-16x16-medium-3-key.svg
         Saved 2027.04-answers.svg
         Saved 2027.04-page.svg
+
+        """,
+    }
+  })
+}
+
+test "a file's name keeps a dot that comes first, and a number loses its leading zero"
+    with scenarios {
+  with_tool(() => {
+    write_file(".may", "puzzle: 6 easy 042\n")
+    expect run_command("out --page .may") == CommandResult {
+      stdout: """
+        6 by 6, easy, no. 42
+        Grade: easy. It takes 8 steps, and each looks at just one yard, row or column.
+        Saved .may-6x6-easy-42-key.txt
+        Saved .may-6x6-easy-42-key.svg
+        Saved .may-answers.svg
+        Saved .may-page.svg
 
         """,
     }
@@ -463,7 +499,17 @@ test "a file that breaks the rules is refused, and nothing is saved" with scenar
     ("puzzle: 8 easy 5\nlast: 8 medium 5\n", "line 2: last issue's answer would give away"),
     (
       "paper: letter\nlast: 13 easy 1\npuzzle: 9 easy 1\npuzzle: 4 easy 1\npuzzle: 5 easy 1\n",
-      "line 2: there's no room",
+      "line 2: there's no room on the page for last issue's answer",
+    ),
+    (
+      "last: 8 medium 5\npuzzle: 6 easy 42\npuzzle: 8 easy 5\n",
+      "line 1: last issue's answer would give away the puzzle on line 3",
+    ),
+    ("puzzle: 4 easy 1\ndog: Rex, good\tboy\n", "line 2: the character U+0009"),
+    (
+      "paper: letter\npuzzle: 16 medium 3\n"
+        + "dog: {"W".repeat(20)}, {"W".repeat(60)}\n".repeat(16),
+      "line 12: there's no room on the page for this dog's words",
     ),
   )
   with_tool(() => {
@@ -507,8 +553,10 @@ test "a file that can't be read is reported" with scenarios {
   with_tool(() => {
     write_file("folder/inside", "")
     write_file("latin.txt", concat(["puzzle: 4 easy 1\ndog: Zo", [u8(0xeb)]]))
+    before = file_count()
     result = run_command("out --page {name}")
     expect result.exit_code == 1 and result.stdout == "" and result.stderr.contains(name)
+    expect file_count() == before
   })
 }
 
