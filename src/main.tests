@@ -1,6 +1,7 @@
 // These tests run the real main on a simulated machine.
 import server/scenarios { CommandResult, check_concurrent, read_file, run_command, write_file }
 import ./newsletter
+import ./samples { puzzle_of }
 import ./strip
 
 fn with_tool(scene: fn()) {
@@ -8,7 +9,7 @@ fn with_tool(scene: fn()) {
 }
 
 test "it saves the puzzle's files, and prints its grade" with scenarios {
-  puzzle = maker.make(5, :easy, 7) else panic("the search gave up")
+  puzzle = puzzle_of(5, :easy, 7)
   with_tool(() => {
     expect run_command("news/may --size 5 --grade easy --seed 7") == CommandResult {
       stdout: """
@@ -97,7 +98,7 @@ fn saved_files() -> List<Text?> {
 }
 
 fn whole_files() -> List<Text?> {
-  puzzle = maker.make(4, :easy, 1) else panic("the search gave up")
+  puzzle = puzzle_of(4, :easy, 1)
   caption = "4 by 4, easy, no. 1"
   [
     wording.key_text(puzzle, 1),
@@ -440,8 +441,8 @@ test "the largest puzzle has room for the longest Korean, Japanese and Chinese w
 
 test "each file has what its name says, with the puzzles that their numbers give alone"
     with scenarios {
-  first = maker.make(6, :easy, 42) else panic("the search gave up")
-  second = maker.make(8, :hard, 7) else panic("the search gave up")
+  first = puzzle_of(6, :easy, 42)
+  second = puzzle_of(8, :hard, 7)
   text = "paper: letter\npuzzle: 6 easy 42\npuzzle: 8 hard 7\ndog: Bella, beagle\ndog: Buddy"
   asked = Request.read(text)
   cast: wording.Cast = :listed(["Bella", "Buddy"])
@@ -588,13 +589,13 @@ test "last issue's answer is on the page, and leaves the keys and the strip as t
   text = "puzzle: 6 easy 42\npuzzle: 5 hard 1\ndog: Bella, beagle\n"
   asked = Request.read(text)
   grids = asked.orders.map(order => newsletter.Grid {
-    board: maker.make(order.side, order.grade, order.seed)?.board else panic("the search gave up"),
+    board: puzzle_of(order.side, order.grade, order.seed).board,
     caption: "{order.side} by {order.side}, {order.grade.name}, no. {order.seed}",
   })
 
   last = lineup.Entry {
     order: request.Order { line: 1, side: 8, grade: :hard, seed: 7 },
-    puzzle: maker.make(8, :hard, 7) else panic("the search gave up"),
+    puzzle: puzzle_of(8, :hard, 7),
   }
 
   with_tool(() => {

@@ -1,10 +1,10 @@
 import ./model
-import ./samples { all_answers, drawn }
+import ./samples { all_answers, drawn, puzzle_of }
 
 type SmallSide = Int where 5 <= it <= 7
 
 fn expect_fair(side: Side, grade: Grade, seed: u64) {
-  puzzle = make(side, grade, seed) else panic("the search gave up")
+  puzzle = puzzle_of(side, grade, seed)
   expect puzzle.board.side == side
   expect all_answers(puzzle.board) == [puzzle.dogs]
   expect puzzle.board == puzzle.board.in_reading_order()

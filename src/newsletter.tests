@@ -1,10 +1,8 @@
 import random
 import unicode
 import ./layout { Layout }
-import ./maker
 import ./printed { expect_legible, grids_of, grown }
-import ./request { Order }
-import ./samples { east_asian_phrase, mixed_phrase, starts_right_to_left }
+import ./samples { east_asian_phrase, entry_line, entry_of, mixed_phrase, starts_right_to_left }
 import ./sheet { Area, Font, Label, Sheet }
 
 // Each has the longest caption that it could.
@@ -287,14 +285,6 @@ test "the dogs' type is larger where there's room, and the grids give way to a l
     < first_grid_width(page(:letter, grids_with([9]), []))
 }
 
-const last_line = 99
-
-// Its number is only for the caption.
-fn last_of(side: Int, seed: u64 = u64.max_value()) -> Entry {
-  puzzle = maker.make(side, :medium, 3) else panic("the search gave up")
-  Entry { order: Order { line: last_line, side, grade: :medium, seed }, puzzle }
-}
-
 // Below the puzzles is a frame, with just the heading, the caption and the solved grid in it.
 // Returns the rest of the sheet.
 fn expect_solved(sheet: Sheet, last: Entry) -> Sheet {
@@ -339,7 +329,7 @@ fn expect_fits_with(paper: Paper, grids: [Grid], dogs: [Dog], last: Entry) {
 
 test "last issue's answer is drawn solved below the puzzles, small or large" {
   set_time_limit(120s)
-  last = last_of(each(4, 9, 12, 16), 7)
+  last = entry_of(each(4, 9, 12, 16), 7)
   dogs = dogs_of([("Bella", "beagle, loves laps"), ("Buddy", "")])
   for paper in Paper.all {
     expect_fits_with(paper, grids_with([6, 8]), [], last)
@@ -349,7 +339,7 @@ test "last issue's answer is drawn solved below the puzzles, small or large" {
 
 test "there's room for last issue's answer up to 9 by 9, with four dogs in ordinary English" {
   set_time_limit(120s)
-  last = last_of(each(4, 9))
+  last = entry_of(each(4, 9))
   dogs = dogs_of(List.filled(4, each(longest_english())))
   sides: List<Int> = each([16], [9, 9], [9, 9, 9, 9])
   for paper in Paper.all { expect_fits_with(paper, grids_with(sides), dogs, last) }
@@ -357,23 +347,23 @@ test "there's room for last issue's answer up to 9 by 9, with four dogs in ordin
 
 test "last issue's answer goes below a list that needs the page's whole width" {
   dogs = dogs_of([("Rex", "W".repeat(55))])
-  expect_fits_with(:letter, grids_with([9]), dogs, last_of(9))
+  expect_fits_with(:letter, grids_with([9]), dogs, entry_of(9))
 }
 
 test "if the page fits without last issue's answer but not with it, its line is at fault" {
   set_time_limit(120s)
   grids = grids_with([9, 9, 9, 9])
-  largest = last_of(16)
+  largest = entry_of(16)
   expect_fits_with(:a4, grids, [], largest)
-  expect page(:letter, grids, [], largest) fails Fault { line: some(last_line), .. }
+  expect page(:letter, grids, [], largest) fails Fault { line: some(entry_line), .. }
 
   widest = dogs_of(List.filled(16, ("W".repeat(20), "W".repeat(60))))
-  expect page(:letter, grids_with([16]), widest[..9], last_of(4)) fails Fault {
-    line: some(last_line),
+  expect page(:letter, grids_with([16]), widest[..9], entry_of(4)) fails Fault {
+    line: some(entry_line),
     ..,
   }
 
-  expect page(:letter, grids_with([16]), widest, last_of(4)) fails Fault { line: some(10), .. }
+  expect page(:letter, grids_with([16]), widest, entry_of(4)) fails Fault { line: some(10), .. }
 }
 
 test "with last issue's answer too, a page is legible or is refused" (seed: u32, paper: Paper) {
@@ -381,7 +371,7 @@ test "with last issue's answer too, a page is legible or is refused" (seed: u32,
   var rng = random.new(seed)
   count = 1 + rng.below(4)
   sides = List.filled_by(count, _ => (if count == 1 { 16 } else { 9 }) - rng.below(6))
-  last = last_of(4 + rng.below(7), u64.max_value() >> rng.below(64))
+  last = entry_of(4 + rng.below(7), u64.max_value() >> rng.below(64))
   letters = ["WWWWMMm ", "Wabcdefgh&<  "][rng.below(2)]
   words = List.filled_by(
     rng.below(sides[0] + 1),

@@ -3,10 +3,10 @@ import unicode
 import ./board { Cell, Index, Kind, Side, Unit }
 import ./deduction { Confinement, Deduction, Group }
 import ./layout { Layout }
-import ./maker
 import ./request { Paper }
 import ./samples {
-  drawn, east_asian_phrase, is_of_right_to_left_alphabet, mixed_phrase, starts_right_to_left,
+  drawn, east_asian_phrase, is_of_right_to_left_alphabet, largest_puzzle, mixed_phrase, puzzle_of,
+  small_hard_puzzle, solved, starts_right_to_left,
 }
 import ./sheet { Area, Font, Label, Printout, Sheet, gray_of }
 import ./solver { Grade, Step }
@@ -61,7 +61,7 @@ test "each of 26 yards has its own color and letter" {
 }
 
 test "the key shows each dog, the step that settles each cell, and every sentence" {
-  puzzle = maker.make(each(5, 8), each(Grade.all), 3) else panic("the search gave up")
+  puzzle = puzzle_of(each(5, 8), each(Grade.all), 3)
   side = puzzle.board.side
   svg = key_page(puzzle, "")
   expect read_photocopy(svg, side) == puzzle.board
@@ -86,7 +86,7 @@ test "the key shows each dog, the step that settles each cell, and every sentenc
 }
 
 test "the only dogs on the puzzle page are the two beside its title" {
-  puzzle = maker.make(8, :medium, 3) else panic("the search gave up")
+  puzzle = puzzle_of(8, :medium, 3)
   expect puzzle_page(puzzle.board, "").count("<ellipse") == 2
 }
 
@@ -209,17 +209,16 @@ test "the key page has its numbers, letters and badges, and fits the paper" (
   seed: u64,
 ) {
   set_time_limit(120s)
-  puzzle = maker.make(side, grade, seed) else panic("the search gave up")
+  puzzle = puzzle_of(side, grade, seed)
   for font in Font.all { expect_readable_key(puzzle, font) }
 }
 
 test "so do the keys of the smallest and the largest grids" {
-  board = drawn(each("AABB CABB CCBB CDDB", samples.largest_puzzle))
-  expect_readable_key(Puzzle.of(board) else panic("it has one answer"), each(Font.all))
+  expect_readable_key(solved(each("AABB CABB CCBB CDDB", largest_puzzle)), each(Font.all))
 }
 
 test "a key with listed dogs has every sentence, and fits the paper whatever their names" {
-  puzzle = maker.make(each(5, 9), :hard, 3) else panic("the search gave up")
+  puzzle = puzzle_of(each(5, 9), :hard, 3)
   name = each("W".repeat(20), "WWWW MMMM WWWW MMMM", "<Zoë> & \"O'Malley\"", "犬".repeat(20))
   expect has_room_for(name)
   cast: Cast = :listed(List.filled(puzzle.board.side - 1, name))
@@ -238,7 +237,7 @@ test "a name in a key is on one line, in its own direction, and can't reorder th
 ) {
   set_time_limit(120s)
   var rng = random.new(seed)
-  puzzle = Puzzle.of(drawn("AABBB AABBB ACCBB DDEEB DDEEE")) else panic("it has one answer")
+  puzzle = solved(small_hard_puzzle)
   names = List.filled_by(5, _ => mixed_phrase(edit rng, 20))
   steps = steps_of(Sheet.read(key_page(puzzle, "", :listed(names)), :dejavu))
   for at, step in puzzle.steps {
@@ -266,7 +265,7 @@ test "a name in a key is on one line, in its own direction, and can't reorder th
 test "a key has room for any Korean, Japanese or Chinese name, whole" (seed: u32) {
   set_time_limit(120s)
   var rng = random.new(seed)
-  puzzle = Puzzle.of(drawn("AABBB AABBB ACCBB DDEEB DDEEE")) else panic("it has one answer")
+  puzzle = solved(small_hard_puzzle)
   names = List.filled_by(5, _ => east_asian_phrase(edit rng, 20))
   expect names.first_where(name => not has_room_for(name)) is none
   sheet = Sheet.read(key_page(puzzle, "", :listed(names)), :dejavu)
@@ -321,14 +320,14 @@ test "a printed key has its grid and each step whole on one sheet, and no blank 
 ) {
   set_time_limit(120s)
   var rng = random.new(seed)
-  puzzle = maker.make(side, grade, seed) else panic("the search gave up")
+  puzzle = puzzle_of(side, grade, seed)
   expect_printable(puzzle, :invented)
   expect_printable(puzzle, random_cast(edit rng, side))
 }
 
 test "so does the key of the largest grid, which takes several sheets" {
   set_time_limit(120s)
-  puzzle = Puzzle.of(drawn(samples.largest_puzzle)) else panic("it has one answer")
+  puzzle = solved(largest_puzzle)
   var rng = random.new(1)
   expect_printable(puzzle, :invented)
   for _ in 0..20 { expect_printable(puzzle, random_cast(edit rng, 26)) }
@@ -350,7 +349,7 @@ fn expect_within_the_edge(prose: List<Html>) {
 }
 
 test "the longest sentences are wrapped to fit the paper" {
-  board = drawn(samples.largest_puzzle)
+  board = drawn(largest_puzzle)
   widest = Group { kind: :yard, indexes: [12, 13, 15, 22] }
   step = each(
     Step {
@@ -372,7 +371,7 @@ test "the longest sentences are wrapped to fit the paper" {
 
 test "any sentence that a key could have is wrapped to fit the paper" (seed: u32) {
   var rng = random.new(seed)
-  board = drawn(samples.largest_puzzle)
+  board = drawn(largest_puzzle)
   cells = rng.sample(board.cells(), 1 + rng.below(12))
   size = 1 + rng.below(4)
   indexes: List<Index> = List.filled_by(26, index => index)
@@ -390,7 +389,7 @@ test "any sentence that a key could have is wrapped to fit the paper" (seed: u32
 }
 
 test "no word of the key is cut off where there's no Helvetica or Arial" {
-  puzzle = maker.make(8, :medium, 5) else panic("the search gave up")
+  puzzle = puzzle_of(8, :medium, 5)
   sheet = Sheet.read(key_page(puzzle, ""), :dejavu)
   expect sheet.labels.first_where(label => not sheet.paper.holds(label.area))?.words is none
 }

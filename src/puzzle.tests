@@ -1,7 +1,7 @@
-import ./samples { dogs_in, drawn }
+import ./samples { dogs_in, drawn, small_hard_puzzle, solved }
 
 test "a board with one answer is a puzzle" {
-  puzzle = Puzzle.of(drawn("AABBB AABBB ACCBB DDEEB DDEEE")) else panic("it has one answer")
+  puzzle = solved(small_hard_puzzle)
   expect puzzle.dogs == dogs_in([1, 4, 2, 0, 3]) and puzzle.grade == :hard
 }
 

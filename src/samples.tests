@@ -1,7 +1,12 @@
-// Boards, cells and words for the other tests, written as they'd be drawn.
+// Boards, cells, puzzles and words for the other tests.
 import random
 import unicode
-import ./board { Board, Cell }
+import ./board { Board, Cell, Side }
+import ./lineup { Entry }
+import ./maker
+import ./puzzle { Puzzle }
+import ./request { Order }
+import ./solver { Grade }
 
 // Reads rows such as "AABB ACCB …", in which each letter is a yard.
 pub fn drawn(rows: Str) -> Board {
@@ -12,6 +17,22 @@ pub fn drawn(rows: Str) -> Board {
   }
 
   board
+}
+
+// Returns the puzzle whose yards are these rows.
+pub fn solved(rows: Str) -> Puzzle { Puzzle.of(drawn(rows)) else panic("it has one answer") }
+
+pub fn puzzle_of(side: Side, grade: Grade, seed: u64) -> Puzzle {
+  maker.make(side, grade, seed) else panic("the search gave up")
+}
+
+// The line that asks for each sample entry. No test has a dog on it.
+pub const entry_line = 99
+
+// Its number is only for the caption, and is the longest unless it's given.
+pub fn entry_of(side: Side, seed: u64 = u64.max_value()) -> Entry {
+  order = Order { line: entry_line, side, grade: :medium, seed }
+  Entry { order, puzzle: puzzle_of(side, :medium, 3) }
 }
 
 pub fn at(row: Int, column: Int) -> Cell { Cell { row, column } }
@@ -100,6 +121,9 @@ pub fn east_asian_phrase(edit rng: random.Rng, size: Int) -> Text {
   words = List.filled_by(size, _ => bits[rng.below(bits.size)]).join("")
   unicode.trim(unicode.first_graphemes(words, size))
 }
+
+// Its key has every kind of step.
+pub const small_hard_puzzle = "AABBB AABBB ACCBB DDEEB DDEEE"
 
 // A hard puzzle of the largest size, which would take too long to search for in a test.
 pub const largest_puzzle = """

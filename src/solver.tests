@@ -1,7 +1,7 @@
 import random
 import ./layout { Layout }
 import ./model { Move }
-import ./samples { all_answers, dogs_in, drawn }
+import ./samples { all_answers, dogs_in, drawn, small_hard_puzzle }
 
 type SmallSide = Int where 4 <= it <= 7
 
@@ -42,7 +42,7 @@ fn expect_graded(rows: Str, grade: Grade, columns: [Int]) {
 test "a board's grade is the lowest whose deductions solve it" {
   expect_graded("AAABB AABBB AACEB DDCEE EEEEE", :easy, [1, 4, 2, 0, 3])
   expect_graded("AAAAA ABBDC DDDDC DDDEC DDDEC", :medium, [0, 2, 4, 1, 3])
-  expect_graded("AABBB AABBB ACCBB DDEEB DDEEE", :hard, [1, 4, 2, 0, 3])
+  expect_graded(small_hard_puzzle, :hard, [1, 4, 2, 0, 3])
 }
 
 fn move_of(deduction: Deduction) -> Move {

@@ -1,12 +1,6 @@
-import ./maker
 import ./printed { expect_legible, grids_of }
-import ./request { Order }
+import ./samples { entry_of }
 import ./sheet { Area, Font, Sheet }
-
-fn entry_of(side: Int, seed: u64) -> Entry {
-  puzzle = maker.make(side, :medium, 3) else panic("the search gave up")
-  Entry { order: Order { line: 1, side, grade: :medium, seed }, puzzle }
-}
 
 test "the strip is 185 by 70 mm, and has each puzzle's caption, yards and dogs" {
   set_time_limit(120s)

@@ -1,9 +1,8 @@
-import ./maker
-import ./samples { at, drawn }
+import ./samples { at, largest_puzzle, puzzle_of, small_hard_puzzle, solved }
 import ./solver { Grade }
 
 test "the key of a hard puzzle" {
-  puzzle = Puzzle.of(drawn("AABBB AABBB ACCBB DDEEB DDEEE")) else panic("it has one answer")
+  puzzle = solved(small_hard_puzzle)
   expect key_text(puzzle, 7) == """
     Dogs Avoiding Eye Contact: the key
     5 by 5, hard, no. 7
@@ -34,7 +33,7 @@ test "the key of a hard puzzle" {
 }
 
 test "a key with listed dogs gives each yard's letter, and its dog's name if it has one" {
-  puzzle = Puzzle.of(drawn("AABBB AABBB ACCBB DDEEB DDEEE")) else panic("it has one answer")
+  puzzle = solved(small_hard_puzzle)
   text = key_text(puzzle, 7, :listed(["Bella", "Mac & Cheese", "Bella"]))
   expect text.lines()[..13] == key_text(puzzle, 7).lines()[..13]
   expect text.lines()[13..].join("\n") == """
@@ -53,7 +52,7 @@ test "a key with listed dogs gives each yard's letter, and its dog's name if it 
 }
 
 test "a key with listed dogs has no invented one, even if the list is empty" {
-  puzzle = Puzzle.of(drawn(samples.largest_puzzle)) else panic("it has one answer")
+  puzzle = solved(largest_puzzle)
   text = key_text(puzzle, 7, :listed(List.filled(each(0, 3, 26), "Bella")))
   for name in dog_names { expect not text.contains(name) }
 }
@@ -123,10 +122,6 @@ fn Reader.follow(edit self, sentence: Str) {
 
 type TestSide = Int where 5 <= it <= 8
 
-fn expect_followable(side: Int, grade: Grade, seed: u64) {
-  expect_key_followable(maker.make(side, grade, seed) else panic("the search gave up"))
-}
-
 fn expect_key_followable(puzzle: Puzzle) {
   casts: List<Cast> = [:invented, :listed(["Zoë", "Bella", "Bella"])]
   for cast in casts {
@@ -147,13 +142,15 @@ test "each sentence is true, and they lead to the answer" (
   seed: u64,
 ) {
   set_time_limit(120s)
-  expect_followable(side, grade, seed)
+  expect_key_followable(puzzle_of(side, grade, seed))
 }
 
-test "a key with rows and columns past 9 can be followed" { expect_followable(11, :hard, 1) }
+test "a key with rows and columns past 9 can be followed" {
+  expect_key_followable(puzzle_of(11, :hard, 1))
+}
 
 test "the text key's numbers line up with the largest grid, and its brackets are on the dogs" {
-  puzzle = Puzzle.of(drawn(samples.largest_puzzle)) else panic("it has one answer")
+  puzzle = solved(largest_puzzle)
   text = answer_grid(puzzle)
   lines = text.lines().map(line => line.pad_end(81))
   expect lines.size == 27
@@ -167,16 +164,14 @@ test "the text key's numbers line up with the largest grid, and its brackets are
   }
 }
 
-test "the key of the largest grid can be followed" {
-  expect_key_followable(Puzzle.of(drawn(samples.largest_puzzle)) else panic("it has one answer"))
-}
+test "the key of the largest grid can be followed" { expect_key_followable(solved(largest_puzzle)) }
 
 test "a key that speaks of three or four yards can be followed" {
-  board = drawn(
+  puzzle = solved(
     each(
       "AAABCC ABABBC ABBBBB AABDDE FBBDEE FFDDDE",
       "AAAABBBBC DDADBEEEC DDDDDDECC DDFDDDECC FFFFDEECC FFDDDCCCC FFFDGCHCC FGGGGIHHH FFFFIIIHH",
     )
   )
-  expect_key_followable(Puzzle.of(board) else panic("it has one answer"))
+  expect_key_followable(puzzle)
 }
