@@ -1,4 +1,4 @@
-import ./sheet { Font, width_of }
+import ./fonts { Font, width_of }
 
 test "no letter is wider than it's taken to be, in either font" {
   weight = each(Weight.all)

@@ -1,9 +1,10 @@
 import random
 import unicode
+import ./fonts { Font }
 import ./layout { Layout }
 import ./printed { expect_legible, grids_of, grown }
 import ./samples { east_asian_phrase, entry_line, entry_of, mixed_phrase, starts_right_to_left }
-import ./sheet { Area, Font, Label, Sheet }
+import ./sheet { Area, Label, Sheet }
 
 // Each has the longest caption that it could.
 fn grids_with(sides: [Int]) -> List<Grid> {

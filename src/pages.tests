@@ -2,13 +2,15 @@ import random
 import unicode
 import ./board { Cell, Index, Kind, Side, Unit }
 import ./deduction { Confinement, Deduction, Group }
+import ./fonts { Font }
 import ./layout { Layout }
+import ./printer { Printout }
 import ./request { Paper }
 import ./samples {
   drawn, east_asian_phrase, is_of_right_to_left_alphabet, largest_puzzle, mixed_phrase, puzzle_of,
   small_hard_puzzle, solved, starts_right_to_left,
 }
-import ./sheet { Area, Font, Label, Printout, Sheet, gray_of }
+import ./sheet { Area, Label, Sheet, gray_of }
 import ./solver { Grade, Step }
 
 // Rebuilds the yards from the heavy lines alone, as someone with a photocopy would.

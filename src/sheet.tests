@@ -1,7 +1,6 @@
 // Reads one of our SVG pages as a viewer would, to find where each thing lands on the paper. It
 // expects each tag to start a line, or to follow the end of a group.
-import unicode
-import ./request { Paper }
+import ./fonts { Font, width_of }
 
 pub data Area { left: F64, top: F64, right: F64, bottom: F64 }
 
@@ -37,10 +36,6 @@ pub data Sheet {
 pub fn Sheet.words_in(self, area: Area) -> List<Text> {
   @labels.filter(label => area.holds(label.area)).map(label => label.words)
 }
-
-// Arial and Liberation Sans have Helvetica's widths. Without any of those, a viewer falls back on
-// its own sans-serif. On Linux that's often DejaVu Sans, which is one of the widest.
-pub type Font = helvetica | dejavu
 
 // What a tag inherits from the groups around it.
 data Style {
@@ -93,36 +88,6 @@ pub fn Sheet.read(svg: Str, font: Font) -> Sheet {
 
   expect groups.size == 1 and sheet.labels.size == svg.count("<text")
   sheet
-}
-
-// How a browser prints a picture that's sized in pixels, inside margins of 1 cm. Each of `sheets`
-// is the part of the picture that lands on one, and `scale` is how much it's enlarged.
-pub data Printout { sheets: List<Area>, scale: F64 }
-
-pub fn Printout.of(svg: Str, paper: Paper) -> Printout {
-  root = svg.lines()[0]
-  (width, height) = (length_in(root, "width"), length_in(root, "height"))
-  room_across = F64(paper.width - 200) * 96.0 / 254.0
-  room_down = F64(paper.height - 200) * 96.0 / 254.0
-
-  // A style can give the printed height in vh, which are hundredths of a sheet.
-  printed_height = match svg.cut_text("vh }") {
-    (before, some(_)) => number(before.cut_last(' ').1 else before) / 100.0 * room_down
-    (_, none) => height
-  }
-
-  scale = printed_height / height
-  expect width * scale <= room_across
-  stretch = room_down / scale
-  count = (printed_height / room_down).ceil().to_int() else panic("it has a height")
-  sheets = List.filled_by(count, at => Area {
-    left: 0.0,
-    top: F64(at) * stretch,
-    right: width,
-    bottom: F64(at + 1) * stretch,
-  })
-
-  Printout { sheets, scale }
 }
 
 fn Style.applied(self, tag: Str) -> Style {
@@ -204,134 +169,18 @@ fn runs_in(marked: Str) -> List<Run> {
   runs
 }
 
-// These are the letters' widths, in thousandths of the font's size.
-const helvetica_widths: List<(Int, Text)> = [
-  (191, "'"),
-  (222, "ijl’"),
-  (278, " ,.:Ift!/;"),
-  (333, "r()-"),
-  (355, "\""),
-  (500, "Jcksvxyz"),
-  (556, "0123456789Labdeghnopqu?"),
-  (584, "<>"),
-  (611, "FTZ"),
-  (667, "ABEKPSVXY&"),
-  (722, "CDHNRUw"),
-  (778, "GOQ"),
-  (833, "Mm"),
-  (944, "W"),
-]
-
-const helvetica_bold_widths: List<(Int, Text)> = [
-  (238, "'"),
-  (278, " ,.Iijl/’"),
-  (333, ":ft()-!;"),
-  (389, "r"),
-  (474, "\""),
-  (500, "z"),
-  (556, "0123456789Jaceksvxy"),
-  (584, "<>"),
-  (611, "FLTZbdghnopqu?"),
-  (667, "EPSVXY"),
-  (722, "ABCDHKNRU&"),
-  (778, "GOQw"),
-  (833, "M"),
-  (889, "m"),
-  (944, "W"),
-]
-
-// DejaVu's are rounded up to a multiple of 20.
-const dejavu_widths: List<(Int, Text)> = [
-  (280, "'ijl"),
-  (300, "IJ"),
-  (320, " ,.’"),
-  (340, ":/;"),
-  (360, "f"),
-  (380, "-"),
-  (400, "t()"),
-  (420, "r!"),
-  (460, "\""),
-  (540, "sz?"),
-  (560, "Lc"),
-  (580, "Fk"),
-  (600, "vxy"),
-  (620, "PTYaeo"),
-  (640, "0123456789ESbdghnpqu"),
-  (660, "K"),
-  (700, "ABCRVXZ"),
-  (740, "U"),
-  (760, "HN"),
-  (780, "DG&"),
-  (800, "OQ"),
-  (820, "w"),
-  (840, "<>"),
-  (880, "M"),
-  (980, "m"),
-  (1000, "W"),
-]
-
-const dejavu_bold_widths: List<(Int, Text)> = [
-  (320, "'"),
-  (360, " ijl"),
-  (380, ",.IJ/’"),
-  (400, ":;"),
-  (420, "-"),
-  (440, "f"),
-  (460, "()!"),
-  (480, "t"),
-  (500, "r"),
-  (540, "\""),
-  (600, "csz?"),
-  (640, "L"),
-  (660, "vxy"),
-  (680, "aek"),
-  (700, "0123456789EFTo"),
-  (720, "Sbdghnpqu"),
-  (740, "CPYZ"),
-  (780, "ABKRVX"),
-  (820, "U"),
-  (840, "DGHN<>"),
-  (860, "OQ"),
-  (880, "&"),
-  (940, "w"),
-  (1000, "M"),
-  (1060, "m"),
-  (1120, "W"),
-]
-
-pub fn width_of(words: Str, font_size: F64, font: Font, is_bold: Bool) -> F64 {
-  // An accent takes no room of its own, and nor do the later parts of a Korean syllable.
-  letters = unicode.nfd(words)
-    .char_list()
-    .filter(letter => unicode.char_width(letter) > 0 or is_half_width(letter))
-  font_size * F64(letters.sum(letter => letter_width(letter, font, is_bold))) / 1000.0
-}
-
-fn is_half_width(letter: Char) -> Bool { letter is '｡'..='ﾟ' }
-
-fn letter_width(letter: Char, font: Font, is_bold: Bool) -> Int {
-  if is_half_width(letter) { return 500 }
-
-  widths = match font {
-    :helvetica => if is_bold { helvetica_bold_widths } else { helvetica_widths }
-    :dejavu => if is_bold { dejavu_bold_widths } else { dejavu_widths }
-  }
-
-  widths.first_where(((_, letters)) => letters.char_list().has(letter))?.0 else 1000
-}
-
 fn attribute(tag: Str, name: Str) -> Str? {
   rest = try tag.cut_text(" {name}=\"").1
   rest.cut('"').0
 }
 
-fn number(text: Str) -> F64 { text.to_float() else panic("{text} isn't a number") }
+pub fn number(text: Str) -> F64 { text.to_float() else panic("{text} isn't a number") }
 
 fn number_in(tag: Str, name: Str) -> F64 {
   number(attribute(tag, name) else panic("no {name} in {tag}"))
 }
 
-fn length_in(tag: Str, name: Str) -> F64 {
+pub fn length_in(tag: Str, name: Str) -> F64 {
   length = attribute(tag, name) else panic("no {name} in {tag}")
   if length.strip_suffix("mm") is some(mm) { (number(mm) * 10.0).round() } else { number(length) }
 }

@@ -1,6 +1,7 @@
+import ./fonts { Font }
 import ./printed { expect_legible, grids_of }
 import ./samples { entry_of }
-import ./sheet { Area, Font, Sheet }
+import ./sheet { Area, Sheet }
 
 test "the strip is 185 by 70 mm, and has each puzzle's caption, yards and dogs" {
   set_time_limit(120s)
