@@ -2,7 +2,7 @@ import random
 import unicode
 import ./fonts { Font }
 import ./layout { Layout }
-import ./printed { expect_legible, grids_of, grown }
+import ./printed { expect_legible, expect_numbered, grids_of, grown, letters_for }
 import ./samples { east_asian_phrase, entry_line, entry_of, mixed_phrase, starts_right_to_left }
 import ./sheet { Area, Label, Sheet }
 
@@ -23,25 +23,14 @@ fn grids_with(sides: [Int]) -> List<Grid> {
 fn expect_drawn(sheet: Sheet, drawn: printed.Grid, grid: Grid) {
   board = grid.board
   drawn.expect_yards_of(board)
-  area = drawn.area()
+  expect_numbered(sheet, drawn, board, beside: 60.0, above: 60.0)
   for cell in board.cells() {
     square = drawn.square(cell)
     expect square.right - square.left >= 80.0 and square.bottom - square.top >= 80.0
-    beside = Area { ..square, left: area.left - 60.0, right: area.left }
-    above = Area { ..square, top: area.top - 60.0, bottom: area.top }
-    if cell.column == 0 { expect sheet.words_in(beside) == ["{cell.row + 1}"] }
-    if cell.row == 0 { expect sheet.words_in(above) == ["{cell.column + 1}"] }
-
-    yard = board.yard_of(cell)
-    letters: List<Text> = if board.cells_of(yard)[0] == cell {
-      ["{Char('A' + u8(yard))}"]
-    } else {
-      []
-    }
-
-    expect sheet.words_in(square) == letters
+    expect sheet.words_in(square) == letters_for(board, cell)
   }
 
+  area = drawn.area()
   expect sheet.words_in(Area { ..grown(area, 120.0), bottom: area.top }).has(grid.caption)
 }
 
@@ -93,7 +82,9 @@ test "a page of several puzzles has all their parts, in order" {
 }
 
 fn first_grid_width(svg: Str) -> F64 {
-  area = grids_of(Sheet.read(svg, :helvetica))[0].area()
+  sheet = Sheet.read(svg, :helvetica)
+  expect_legible(sheet, 120.0)
+  area = grids_of(sheet)[0].area()
   area.right - area.left
 }
 
@@ -273,6 +264,7 @@ test "wherever a note has a 。 or a 、, even after a space, it doesn't start a
   for before in 1..58 {
     dogs = dogs_of([("ポチ", "{"犬".repeat(before)}{stop}{"犬".repeat(58 - before)}")])
     sheet = Sheet.read(page(:a4, grids_with([4]), dogs), :helvetica)
+    expect_legible(sheet, 120.0)
     expect_listed(sheet, dogs)
     expect not sheet.labels.any(label => label.words.starts_with(stop.trim()))
   }

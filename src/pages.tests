@@ -4,13 +4,14 @@ import ./board { Cell, Index, Kind, Side, Unit }
 import ./deduction { Confinement, Deduction, Group }
 import ./fonts { Font }
 import ./layout { Layout }
+import ./printed { Grid, expect_numbered, expect_on_the_paper, letters_for, only_grid_of }
 import ./printer { Printout }
 import ./request { Paper }
 import ./samples {
   drawn, east_asian_phrase, is_of_right_to_left_alphabet, largest_puzzle, mixed_phrase, puzzle_of,
   small_hard_puzzle, solved, starts_right_to_left,
 }
-import ./sheet { Area, Label, Sheet, gray_of }
+import ./sheet { Label, Sheet }
 import ./solver { Grade, Step }
 
 // Rebuilds the yards from the heavy lines alone, as someone with a photocopy would.
@@ -92,62 +93,13 @@ test "the only dogs on the puzzle page are the two beside its title" {
   expect puzzle_page(puzzle.board, "").count("<ellipse") == 2
 }
 
-fn square_of(sheet: Sheet, board: Board, cell: Cell) -> Area {
-  sheet.squares[cell.row * board.side + cell.column]
-}
-
-fn grid_of(sheet: Sheet) -> Area {
-  last = sheet.squares[sheet.squares.size - 1]
-  Area { ..sheet.squares[0], right: last.right, bottom: last.bottom }
-}
-
-// Each row has its number just to its left, and each column has its number just above it.
-fn expect_numbered(sheet: Sheet, board: Board) {
-  expect sheet.squares.size == board.side * board.side
-  for cell in board.cells() {
-    square = square_of(sheet, board, cell)
-    beside = Area { ..square, left: 0.0, right: grid_of(sheet).left }
-    above = Area { ..square, top: grid_of(sheet).top - 40.0, bottom: grid_of(sheet).top }
-    expect sheet.words_in(beside) == ["{cell.row + 1}"]
-    expect sheet.words_in(above) == ["{cell.column + 1}"]
-  }
-}
-
-// A yard's letter is in the first of its cells that a reader meets.
-fn letters_for(board: Board, cell: Cell) -> List<Text> {
-  yard = board.yard_of(cell)
-  if board.cells_of(yard)[0] == cell { ["{Char('A' + u8(yard))}"] } else { [] }
-}
-
-// Also checks that no words run into others, into the grid's lines or into the title's dogs.
-fn expect_on_the_paper(sheet: Sheet) {
-  printable = Area {
-    left: 10.0,
-    top: 10.0,
-    right: sheet.paper.right - 10.0,
-    bottom: sheet.paper.bottom - 10.0,
-  }
-
-  expect sheet.squares.all(square => printable.holds(square))
-  for at, label in sheet.labels {
-    expect printable.holds(label.area)
-    expect sheet.labels[..at].first_where(other => other.area.overlaps(label.area)) is none
-    if grid_of(sheet).overlaps(label.area) {
-      expect sheet.squares.any(square => square.holds(label.area))
-    } else {
-      expect not sheet.dogs.any(dog => dog.overlaps(label.area))
-    }
-  }
-}
-
-// The heavy lines are black, on top of pale squares, and can't be taken for the squares' own edges.
-fn expect_fit_to_photocopy(sheet: Sheet) {
-  heavy = sheet.coats.last() else panic("there's no grid")
-  expect not heavy.is_square and heavy.stroke == "#000" and heavy.fill == "none"
-  for coat in sheet.coats[..sheet.coats.size - 1] {
-    expect coat.is_square and gray_of(coat.fill) >= 192
-    expect 4.0 * coat.stroke_width <= heavy.stroke_width
-  }
+// The picture has one grid, with its rows' and columns' numbers, and fits the paper. Returns the
+// grid.
+fn expect_one_grid(sheet: Sheet, board: Board) -> Grid {
+  grid = only_grid_of(sheet)
+  expect_numbered(sheet, grid, board, beside: grid.area().left, above: 40.0)
+  expect_on_the_paper(sheet, 10.0)
+  grid
 }
 
 const longest_caption = "26 by 26, medium, no. 18446744073709551615"
@@ -156,11 +108,9 @@ test "at every size, the puzzle page has its numbers, letters and caption, and f
   var rng = random.new(1)
   board = Layout.random(each(4..=26), edit rng).board.in_reading_order()
   sheet = Sheet.read(puzzle_page(board, longest_caption), each(Font.all))
-  expect_numbered(sheet, board)
-  expect_on_the_paper(sheet)
-  expect_fit_to_photocopy(sheet)
+  grid = expect_one_grid(sheet, board)
   for cell in board.cells() {
-    expect sheet.words_in(square_of(sheet, board, cell)) == letters_for(board, cell)
+    expect sheet.words_in(grid.square(cell)) == letters_for(board, cell)
   }
 
   words = sheet.words_in(sheet.paper)
@@ -177,9 +127,7 @@ test "the puzzle page gives every rule" {
 fn expect_readable_key(puzzle: Puzzle, font: Font, cast: Cast = :invented) {
   board = puzzle.board
   sheet = Sheet.read(key_page(puzzle, longest_caption, cast), font)
-  expect_numbered(sheet, board)
-  expect_on_the_paper(sheet)
-  expect_fit_to_photocopy(sheet)
+  grid = expect_one_grid(sheet, board)
   expect sheet.words_in(sheet.paper).has("The key to {longest_caption}")
   expect sheet.words_in(sheet.paper).join(" ").contains(wording.key_legend(cast))
   expect sheet.words_in(sheet.paper).any(line => line.starts_with("Grade: {puzzle.grade.name}."))
@@ -188,7 +136,7 @@ fn expect_readable_key(puzzle: Puzzle, font: Font, cast: Cast = :invented) {
     var settled = copy step.crossed
     if step.deduction is :last_spot(_, dog) {
       settled.push(dog)
-      badge = sheet.badges.first_where(badge => square_of(sheet, board, dog).holds(badge))
+      badge = sheet.badges.first_where(badge => grid.square(dog).holds(badge))
         else panic("the dog has no badge")
       expect sheet.labels
           .filter(label => badge.holds(label.area))
@@ -197,8 +145,7 @@ fn expect_readable_key(puzzle: Puzzle, font: Font, cast: Cast = :invented) {
     }
 
     for cell in settled {
-      expect sheet.words_in(square_of(sheet, board, cell))
-        == letters_for(board, cell) + ["{at + 1}"]
+      expect sheet.words_in(grid.square(cell)) == letters_for(board, cell) + ["{at + 1}"]
     }
   }
 }
@@ -271,7 +218,7 @@ test "a key has room for any Korean, Japanese or Chinese name, whole" (seed: u32
   names = List.filled_by(5, _ => east_asian_phrase(edit rng, 20))
   expect names.first_where(name => not has_room_for(name)) is none
   sheet = Sheet.read(key_page(puzzle, "", :listed(names)), :dejavu)
-  expect_on_the_paper(sheet)
+  _ = expect_one_grid(sheet, puzzle.board)
   for at, step in steps_of(sheet) {
     expect step[1..].map(line => line.words).join(" ")
       == wording.explain(puzzle.board, puzzle.steps[at], :listed(names))
@@ -299,7 +246,7 @@ fn expect_printable(puzzle: Puzzle, cast: Cast) {
   expect steps.size == puzzle.steps.size
   for paper in Paper.all {
     Printout { sheets, scale } = Printout.of(svg, paper)
-    expect sheets[0].holds(grid_of(sheet))
+    expect sheets[0].holds(only_grid_of(sheet).area())
     expect sheet.labels.first_where(label => not sheets.any(area => area.holds(label.area)))?.words
       is none
     expect sheets.all(area => not sheet.words_in(area).is_empty())
