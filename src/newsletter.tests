@@ -65,7 +65,7 @@ test "the page is exactly one upright sheet" {
   expect page(:letter, grids_with([6]), []).contains("width=\"215.9mm\" height=\"279.4mm\"")
 }
 
-test "a browser is told to print it on that sheet, with no margins of its own" {
+test "a browser is told to print the page on its own size of paper, with no margins" {
   (paper, size) = each((Paper.a4, "210mm 297mm"), (Paper.letter, "215.9mm 279.4mm"))
   expect page(paper, grids_with([6]), []).contains("@page \{ size: {size}; margin: 0 }")
 }
@@ -118,7 +118,7 @@ fn expect_good_break(before: Str, after: Str) {
 fn expect_listed(sheet: Sheet, dogs: [Dog]) {
   grids_end = grids_of(sheet).map(grid => grid.area().bottom).max() else panic("there's no grid")
   labels = sheet.labels.filter(label => label.area.top > grids_end)
-  var at = 1
+  var at = if dogs.is_empty() { 0 } else { 1 }  // A list starts with its heading.
   for yard, dog in dogs {
     (letter, name) = (labels[at], labels[at + 1])
     expect letter.words == "{Char('A' + u8(yard))}" and name.words == dog.name
@@ -146,10 +146,44 @@ fn expect_listed(sheet: Sheet, dogs: [Dog]) {
   expect at == labels.size
 }
 
-fn expect_fits(paper: Paper, grids: [Grid], dogs: [Dog]) {
-  svg = page(paper, grids, dogs)
+// Below the puzzles is a frame, with just the heading, the caption and the solved grid in it.
+// Returns the rest of the sheet.
+fn expect_solved(sheet: Sheet, last: Entry) -> Sheet {
+  expect_legible(sheet, 120.0)
+  [frame] = sheet.frames[..] else panic("there should be one frame")
+  expect grown(sheet.paper, -120.0).holds(grown(frame, 2.0))
+
+  var grids = grids_of(sheet)
+  answer = grids.pop() else panic("there's no grid")
+  expect grids.all(grid => grown(grid.area(), 20.0).bottom < frame.top)
+  expect frame.holds(grown(answer.area(), 10.0))
+  answer.expect_yards_of(last.puzzle.board)
+  expect answer.squares.all(
+    area => area.right - area.left == 40.0 and area.bottom - area.top == 40.0
+  )
+  for spot in last.puzzle.dogs { expect sheet.dogs.any(dog => answer.square(spot).holds(dog)) }
+  expect sheet.dogs.count(dog => frame.overlaps(dog)) == answer.side
+  expect sheet.words_in(answer.area()).is_empty()
+
+  inside = sheet.labels.filter(label => grown(frame, 10.0).overlaps(label.area))
+  expect inside.all(label => grown(frame, -10.0).holds(label.area))
+  expect inside[0].words == "Last issue's answer"
+  expect inside[1..].map(label => label.words).join(" ") == last.caption()
+
+  Sheet {
+    paper: sheet.paper,
+    squares: sheet.squares.filter(square => not frame.holds(square)),
+    dogs: sheet.dogs.filter(dog => not frame.holds(dog)),
+    labels: sheet.labels.filter(label => not frame.holds(label.area)),
+    coats: copy sheet.coats[..sheet.coats.size - answer.squares.size - 1],
+  }
+}
+
+fn expect_fits(paper: Paper, grids: [Grid], dogs: [Dog], last: Entry? = none) {
+  svg = page(paper, grids, dogs, last)
   for font in Font.all {
-    sheet = Sheet.read(svg, font)
+    var sheet = Sheet.read(svg, font)
+    if last is some(entry) { sheet = expect_solved(sheet, entry) }
     expect_finished(sheet, grids)
     expect_listed(sheet, dogs)
   }
@@ -198,17 +232,26 @@ fn random_words(edit rng: random.Rng, letters: Str, max_size: Int) -> Text {
   words.words().list().join(" ")
 }
 
+fn random_dogs(edit rng: random.Rng, letters: Str, count: Int) -> List<Dog> {
+  words = List.filled_by(
+    count,
+    _ => ("M{random_words(edit rng, letters, 19)}", random_words(edit rng, letters, 60)),
+  )
+  dogs_of(words)
+}
+
+fn random_sides(edit rng: random.Rng) -> List<Int> {
+  count = 1 + rng.below(4)
+  List.filled_by(count, _ => (if count == 1 { 16 } else { 9 }) - rng.below(6))
+}
+
 test "whatever the words, a page is legible or is refused" (seed: u32, paper: Paper) {
   set_time_limit(120s)
   var rng = random.new(seed)
-  count = 1 + rng.below(4)
-  sides = List.filled_by(count, _ => (if count == 1 { 16 } else { 9 }) - rng.below(6))
+  sides = random_sides(edit rng)
   letters = ["WWWWMMm ", "WM", "il. ", "Wabcdefgh&<  "][rng.below(4)]
-  words = List.filled_by(
-    1 + rng.below(sides[0]),
-    _ => ("M{random_words(edit rng, letters, 19)}", random_words(edit rng, letters, 60)),
-  )
-  expect_fits(paper, grids_with(sides), dogs_of(words)) catch Fault(_) {
+  count = 1 + rng.below(sides[0])
+  expect_fits(paper, grids_with(sides), random_dogs(edit rng, letters, count)) catch Fault(_) {
     // Only the widest letters can be too much.
     expect letters.starts_with("WW") or letters == "WM"
   }
@@ -247,7 +290,7 @@ test "one or two puzzles have room for any four dogs in Korean, Japanese or Chin
   expect_fits(paper, grids_with(sides), dogs_of(words))
 }
 
-test "so they do for the notes that are hardest to break, or take the most lines" {
+test "four dogs have room for the Japanese notes that are hardest to break, or take most lines" {
   note = each(
     "ﾎﾟ{"。".repeat(59)}",
     "「".repeat(60),
@@ -278,55 +321,13 @@ test "the dogs' type is larger where there's room, and the grids give way to a l
     < first_grid_width(page(:letter, grids_with([9]), []))
 }
 
-// Below the puzzles is a frame, with just the heading, the caption and the solved grid in it.
-// Returns the rest of the sheet.
-fn expect_solved(sheet: Sheet, last: Entry) -> Sheet {
-  expect_legible(sheet, 120.0)
-  [frame] = sheet.frames[..] else panic("there should be one frame")
-  expect grown(sheet.paper, -120.0).holds(grown(frame, 2.0))
-
-  var grids = grids_of(sheet)
-  answer = grids.pop() else panic("there's no grid")
-  expect grids.all(grid => grown(grid.area(), 20.0).bottom < frame.top)
-  expect frame.holds(grown(answer.area(), 10.0))
-  answer.expect_yards_of(last.puzzle.board)
-  expect answer.squares.all(
-    area => area.right - area.left == 40.0 and area.bottom - area.top == 40.0
-  )
-  for spot in last.puzzle.dogs { expect sheet.dogs.any(dog => answer.square(spot).holds(dog)) }
-  expect sheet.dogs.count(dog => frame.overlaps(dog)) == answer.side
-  expect sheet.words_in(answer.area()).is_empty()
-
-  inside = sheet.labels.filter(label => grown(frame, 10.0).overlaps(label.area))
-  expect inside.all(label => grown(frame, -10.0).holds(label.area))
-  expect inside[0].words == "Last issue's answer"
-  expect inside[1..].map(label => label.words).join(" ") == last.caption()
-
-  Sheet {
-    paper: sheet.paper,
-    squares: sheet.squares.filter(square => not frame.holds(square)),
-    dogs: sheet.dogs.filter(dog => not frame.holds(dog)),
-    labels: sheet.labels.filter(label => not frame.holds(label.area)),
-    coats: copy sheet.coats[..sheet.coats.size - answer.squares.size - 1],
-  }
-}
-
-fn expect_fits_with(paper: Paper, grids: [Grid], dogs: [Dog], last: Entry) {
-  svg = page(paper, grids, dogs, last)
-  for font in Font.all {
-    rest = expect_solved(Sheet.read(svg, font), last)
-    expect_finished(rest, grids)
-    if not dogs.is_empty() { expect_listed(rest, dogs) }
-  }
-}
-
 test "last issue's answer is drawn solved below the puzzles, small or large" {
   set_time_limit(120s)
   last = entry_of(each(4, 9, 12, 16), 7)
   dogs = dogs_of([("Bella", "beagle, loves laps"), ("Buddy", "")])
   for paper in Paper.all {
-    expect_fits_with(paper, grids_with([6, 8]), [], last)
-    expect_fits_with(paper, grids_with([16]), dogs, last)
+    expect_fits(paper, grids_with([6, 8]), [], last)
+    expect_fits(paper, grids_with([16]), dogs, last)
   }
 }
 
@@ -335,19 +336,19 @@ test "there's room for last issue's answer up to 9 by 9, with four dogs in ordin
   last = entry_of(each(4, 9))
   dogs = dogs_of(List.filled(4, each(longest_english())))
   sides: List<Int> = each([16], [9, 9], [9, 9, 9, 9])
-  for paper in Paper.all { expect_fits_with(paper, grids_with(sides), dogs, last) }
+  for paper in Paper.all { expect_fits(paper, grids_with(sides), dogs, last) }
 }
 
 test "last issue's answer goes below a list that needs the page's whole width" {
   dogs = dogs_of([("Rex", "W".repeat(55))])
-  expect_fits_with(:letter, grids_with([9]), dogs, entry_of(9))
+  expect_fits(:letter, grids_with([9]), dogs, entry_of(9))
 }
 
 test "if the page fits without last issue's answer but not with it, its line is at fault" {
   set_time_limit(120s)
   grids = grids_with([9, 9, 9, 9])
   largest = entry_of(16)
-  expect_fits_with(:a4, grids, [], largest)
+  expect_fits(:a4, grids, [], largest)
   expect page(:letter, grids, [], largest) fails Fault { line: some(entry_line), .. }
 
   widest = dogs_of(List.filled(16, ("W".repeat(20), "W".repeat(60))))
@@ -359,18 +360,22 @@ test "if the page fits without last issue's answer but not with it, its line is 
   expect page(:letter, grids_with([16]), widest, entry_of(4)) fails Fault { line: some(10), .. }
 }
 
-test "with last issue's answer too, a page is legible or is refused" (seed: u32, paper: Paper) {
+test "whatever the words, a page with last issue's answer is legible or is refused" (
+  seed: u32,
+  paper: Paper,
+) {
   set_time_limit(120s)
   var rng = random.new(seed)
-  count = 1 + rng.below(4)
-  sides = List.filled_by(count, _ => (if count == 1 { 16 } else { 9 }) - rng.below(6))
+  sides = random_sides(edit rng)
   last = entry_of(4 + rng.below(7), u64.max_value() >> rng.below(64))
   letters = ["WWWWMMm ", "Wabcdefgh&<  "][rng.below(2)]
-  words = List.filled_by(
-    rng.below(sides[0] + 1),
-    _ => ("M{random_words(edit rng, letters, 19)}", random_words(edit rng, letters, 60)),
-  )
-  expect_fits_with(paper, grids_with(sides), dogs_of(words), last) catch Fault(_) {
-    expect letters.starts_with("WW") or words.size > 4 or last.order.side > 9
+  count = rng.below(sides[0] + 1)
+  expect_fits(
+    paper,
+    grids_with(sides),
+    random_dogs(edit rng, letters, count),
+    last,
+  ) catch Fault(_) {
+    expect letters.starts_with("WW") or count > 4 or last.order.side > 9
   }
 }

@@ -162,7 +162,7 @@ test "the key page has its numbers, letters and badges, and fits the paper" (
   for font in Font.all { expect_readable_key(puzzle, font) }
 }
 
-test "so do the keys of the smallest and the largest grids" {
+test "the smallest and the largest keys have their numbers, letters and badges, and fit the paper" {
   expect_readable_key(solved(each("AABB CABB CCBB CDDB", largest_puzzle)), each(Font.all))
 }
 
@@ -274,7 +274,7 @@ test "a printed key has its grid and each step whole on one sheet, and no blank 
   expect_printable(puzzle, random_cast(edit rng, side))
 }
 
-test "so does the key of the largest grid, which takes several sheets" {
+test "the largest key prints on several sheets, with its grid and each step whole and none blank" {
   set_time_limit(120s)
   puzzle = solved(largest_puzzle)
   var rng = random.new(1)
