@@ -1,7 +1,7 @@
 // All that's saved for one newsletter page.
+import ./key_picture
 import ./lineup { Lineup }
 import ./newsletter { Grid }
-import ./pages
 import ./request { Fault, Request }
 import ./strip
 import ./wording { Cast }
@@ -13,7 +13,7 @@ pub data Edition { companions: List<File>, page: File, summary: List<Text> }
 
 // Each file's name starts with `name`.
 pub fn Edition.make(name: Str, request: Request) -> Edition {
-  if request.dogs.first_where(dog => not pages.has_room_for(dog.name)) is some(dog) {
+  if request.dogs.first_where(dog => not key_picture.has_room_for(dog.name)) is some(dog) {
     fail Fault { line: dog.line, problem: "this name is too wide for the keys" }
   }
 
@@ -37,7 +37,7 @@ pub fn Edition.make(name: Str, request: Request) -> Edition {
 
     companions.push(File {
       name: "{stem}-key.svg",
-      contents: pages.key_page(puzzle, entry.caption(), cast),
+      contents: key_picture.svg(puzzle, entry.caption(), cast),
     })
 
     summary.push(entry.caption())

@@ -5,10 +5,11 @@ import io
 import system
 import ./board { Side }
 import ./edition { Edition }
+import ./key_picture
 import ./lineup { GaveUp }
 import ./maker
-import ./pages
 import ./puzzle { Puzzle }
+import ./puzzle_picture
 import ./request { Fault, Request }
 import ./solver { Grade }
 import ./wording
@@ -45,9 +46,9 @@ fn save(folder: Path, puzzle: Puzzle, seed: u64) -> List<Text> {
   caption = wording.caption(puzzle, seed)
   files: List<(Text, Text)> = [
     ("{stem}-key.txt", wording.key_text(puzzle, seed)),
-    ("{stem}-key.svg", pages.key_page(puzzle, caption)),
+    ("{stem}-key.svg", key_picture.svg(puzzle, caption)),
     // This is last, so that a puzzle is never left without its key.
-    ("{stem}-puzzle.svg", pages.puzzle_page(puzzle.board, caption)),
+    ("{stem}-puzzle.svg", puzzle_picture.svg(puzzle.board, caption)),
   ]
   io.make_folders(folder)
   for (name, contents) in files { io.save("{folder}/{name}", contents) }

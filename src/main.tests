@@ -24,9 +24,9 @@ test "it saves the puzzle's files, and prints its grade" with scenarios {
 
     expect read_file("news/may/dogs-5x5-easy-7-key.txt") == wording.key_text(puzzle, 7)
     expect read_file("news/may/dogs-5x5-easy-7-key.svg")
-      == pages.key_page(puzzle, "5 by 5, easy, no. 7")
+      == key_picture.svg(puzzle, "5 by 5, easy, no. 7")
     expect read_file("news/may/dogs-5x5-easy-7-puzzle.svg")
-      == pages.puzzle_page(puzzle.board, "5 by 5, easy, no. 7")
+      == puzzle_picture.svg(puzzle.board, "5 by 5, easy, no. 7")
   })
 }
 
@@ -102,8 +102,8 @@ fn whole_files() -> List<Text?> {
   caption = "4 by 4, easy, no. 1"
   [
     wording.key_text(puzzle, 1),
-    pages.key_page(puzzle, caption),
-    pages.puzzle_page(puzzle.board, caption),
+    key_picture.svg(puzzle, caption),
+    puzzle_picture.svg(puzzle.board, caption),
   ]
 }
 
@@ -462,7 +462,8 @@ test "each file has what its name says, with the puzzles that their numbers give
     for at, label in ["6x6-easy-42", "8x8-hard-7"] {
       (puzzle, seed) = (entries[at].puzzle, entries[at].order.seed)
       expect read_file("out/may-{label}-key.txt") == wording.key_text(puzzle, seed, cast)
-      expect read_file("out/may-{label}-key.svg") == pages.key_page(puzzle, grids[at].caption, cast)
+      expect read_file("out/may-{label}-key.svg")
+        == key_picture.svg(puzzle, grids[at].caption, cast)
     }
   })
 }

@@ -1,10 +1,10 @@
 import random
 import unicode
-import ./board { Cell, Index, Kind, Side, Unit }
+import ./board { Board, Index, Kind, Side, Unit }
 import ./deduction { Confinement, Deduction, Group }
 import ./fonts { Font }
-import ./layout { Layout }
-import ./printed { Grid, expect_numbered, expect_on_the_paper, letters_for, only_grid_of }
+import ./handout { expect_one_grid, longest_caption, read_photocopy }
+import ./printed { letters_for, only_grid_of }
 import ./printer { Printout }
 import ./request { Paper }
 import ./samples {
@@ -14,67 +14,19 @@ import ./samples {
 import ./sheet { Label, Sheet }
 import ./solver { Grade, Step }
 
-// Rebuilds the yards from the heavy lines alone, as someone with a photocopy would.
-fn read_photocopy(svg: Str, side: Side) -> Board {
-  black = "<path stroke=\"#000\" stroke-width=\"6\""
-  line = svg.lines().first_where(line => line.starts_with(black)) else panic("no heavy lines")
-  strokes = Set.of(line.trim_suffix("\"/>").words().map(word => "{word}"))
-  var board = Board(side), seen = Set<Cell>(), yard = 0
-  for start in board.cells() {
-    if seen.has(start) { continue }
-    var waiting: List<Cell> = [start]
-    while waiting.pop() is some(cell) {
-      if seen.has(cell) { continue }
-      seen.add(cell)
-      board.set_yard(cell, yard)
-      for next in board.neighbors(cell) {
-        corner = "M{max(cell.column, next.column) * 60},{max(cell.row, next.row) * 60}"
-        stroke = if cell.row == next.row { "{corner}v60" } else { "{corner}h60" }
-        if not strokes.has(stroke) { waiting.push(next) }
-      }
-    }
-
-    yard += 1
-  }
-
-  board
-}
-
-test "the heavy lines alone give back the yards" (side: Side, seed: u32) {
-  var rng = random.new(seed)
-  board = Layout.random(side, edit rng).board.in_reading_order()
-  expect read_photocopy(puzzle_page(board, ""), side) == board
-}
-
-test "there's a heavy line around the grid, and none inside a yard" {
-  expect puzzle_page(drawn("AABB AABB CCDD CCDD"), "").contains(
-    "d=\"M0 0H240V240H0Z M120,0v60 M120,60v60 M120,120v60 M120,180v60 M0,120h60 M60,120h60 M120,120h60 M180,120h60\""
-  )
-}
-
-test "each of 26 yards has its own color and letter" {
-  var board = Board(26)
-  for cell in board.cells() { board.set_yard(cell, cell.row) }
-  svg = puzzle_page(board, "")
-  squares = svg.lines().filter(line => line.starts_with("<rect x="))
-  colors = squares.map(line => "{line.last_bytes(10)}")
-  expect squares.size == 26 * 26 and Set.of(colors).size == 26
-  for i, color in colors { expect color == colors[i - i % 26] }
-  expect svg.contains("<text x=\"6\" y=\"1517\" font-weight=\"bold\">Z</text>")
-}
-
 test "the key shows each dog, the step that settles each cell, and every sentence" {
   puzzle = puzzle_of(each(5, 8), each(Grade.all), 3)
   side = puzzle.board.side
-  svg = key_page(puzzle, "")
-  expect read_photocopy(svg, side) == puzzle.board
-  expect svg.count("font-size=\"19\"") == side * side - side and svg.count("r=\"10.5\"") == side
+  picture = svg(puzzle, "")
+  expect read_photocopy(picture, side) == puzzle.board
+  expect picture.count("font-size=\"19\"") == side * side - side
+    and picture.count("r=\"10.5\"") == side
   for dog in puzzle.dogs {
-    expect svg.contains("translate({dog.column * 60 + 30} {dog.row * 60 + 37})")
+    expect picture.contains("translate({dog.column * 60 + 30} {dog.row * 60 + 37})")
   }
 
   var prose = ""
-  for line in svg.lines().filter(line => line.starts_with("<text")) {
+  for line in picture.lines().filter(line => line.starts_with("<text")) {
     if line.trim_suffix("</text>").cut('>') is (_, some(words)) { prose.add("{words} ") }
   }
 
@@ -83,50 +35,14 @@ test "the key shows each dog, the step that settles each cell, and every sentenc
     expect prose.replace("&#39;", "'").contains(" {at + 1}. {sentence} ")
     for cell in step.crossed {
       place = "x=\"{cell.column * 60 + 30}\" y=\"{cell.row * 60 + 37}\""
-      expect svg.contains("<text {place} font-size=\"19\" fill=\"#444\">{at + 1}</text>")
+      expect picture.contains("<text {place} font-size=\"19\" fill=\"#444\">{at + 1}</text>")
     }
   }
 }
 
-test "the only dogs on the puzzle page are the two beside its title" {
-  puzzle = puzzle_of(8, :medium, 3)
-  expect puzzle_page(puzzle.board, "").count("<ellipse") == 2
-}
-
-// The picture has one grid, with its rows' and columns' numbers, and fits the paper. Returns the
-// grid.
-fn expect_one_grid(sheet: Sheet, board: Board) -> Grid {
-  grid = only_grid_of(sheet)
-  expect_numbered(sheet, grid, board, beside: grid.area().left, above: 40.0)
-  expect_on_the_paper(sheet, 10.0)
-  grid
-}
-
-const longest_caption = "26 by 26, medium, no. 18446744073709551615"
-
-test "at every size, the puzzle page has its numbers, letters and caption, and fits the paper" {
-  var rng = random.new(1)
-  board = Layout.random(each(4..=26), edit rng).board.in_reading_order()
-  sheet = Sheet.read(puzzle_page(board, longest_caption), each(Font.all))
-  grid = expect_one_grid(sheet, board)
-  for cell in board.cells() {
-    expect sheet.words_in(grid.square(cell)) == letters_for(board, cell)
-  }
-
-  words = sheet.words_in(sheet.paper)
-  expect words.has(longest_caption) and words.any(line => line.starts_with("Place {board.side} "))
-}
-
-test "the puzzle page gives every rule" {
-  sheet = Sheet.read(puzzle_page(drawn("AABB CABB CCBB CDDB"), ""), :helvetica)
-  words = sheet.words_in(sheet.paper).join(" ")
-  expect words.contains("Place 4 shy dogs: one in each row, each column and each fenced yard.")
-  expect words.contains("No two dogs may touch, not even at a corner.")
-}
-
 fn expect_readable_key(puzzle: Puzzle, font: Font, cast: Cast = :invented) {
   board = puzzle.board
-  sheet = Sheet.read(key_page(puzzle, longest_caption, cast), font)
+  sheet = Sheet.read(svg(puzzle, longest_caption, cast), font)
   grid = expect_one_grid(sheet, board)
   expect sheet.words_in(sheet.paper).has("The key to {longest_caption}")
   expect sheet.words_in(sheet.paper).join(" ").contains(wording.key_legend(cast))
@@ -152,7 +68,7 @@ fn expect_readable_key(puzzle: Puzzle, font: Font, cast: Cast = :invented) {
 
 type KeySide = Int where 5 <= it <= 8
 
-test "the key page has its numbers, letters and badges, and fits the paper" (
+test "the key has its numbers, letters and badges, and fits the paper" (
   side: KeySide,
   grade: Grade,
   seed: u64,
@@ -173,7 +89,7 @@ test "a key with listed dogs has every sentence, and fits the paper whatever the
   cast: Cast = :listed(List.filled(puzzle.board.side - 1, name))
   for font in Font.all { expect_readable_key(puzzle, font, cast) }
 
-  sheet = Sheet.read(key_page(puzzle, "", cast), :helvetica)
+  sheet = Sheet.read(svg(puzzle, "", cast), :helvetica)
   words = sheet.words_in(sheet.paper).join(" ")
   expect not words.contains("Archie")
   for at, step in puzzle.steps {
@@ -188,7 +104,7 @@ test "a name in a key is on one line, in its own direction, and can't reorder th
   var rng = random.new(seed)
   puzzle = solved(small_hard_puzzle)
   names = List.filled_by(5, _ => mixed_phrase(edit rng, 20))
-  steps = steps_of(Sheet.read(key_page(puzzle, "", :listed(names)), :dejavu))
+  steps = steps_of(Sheet.read(svg(puzzle, "", :listed(names)), :dejavu))
   for at, step in puzzle.steps {
     lines = steps[at][1..]
     sentence = wording.explain(puzzle.board, step, :listed(names))
@@ -200,7 +116,7 @@ test "a name in a key is on one line, in its own direction, and can't reorder th
     }
 
     for line in lines {
-      expect line.area.right <= F64(page_width - margin)
+      expect line.area.right <= F64(handout.width - margin)
       for run in line.runs {
         expect names.has(run.words) and run.is_right_to_left == starts_right_to_left(run.words)
       }
@@ -217,7 +133,7 @@ test "a key has room for any Korean, Japanese or Chinese name, whole" (seed: u32
   puzzle = solved(small_hard_puzzle)
   names = List.filled_by(5, _ => east_asian_phrase(edit rng, 20))
   expect names.first_where(name => not has_room_for(name)) is none
-  sheet = Sheet.read(key_page(puzzle, "", :listed(names)), :dejavu)
+  sheet = Sheet.read(svg(puzzle, "", :listed(names)), :dejavu)
   _ = expect_one_grid(sheet, puzzle.board)
   for at, step in steps_of(sheet) {
     expect step[1..].map(line => line.words).join(" ")
@@ -240,12 +156,12 @@ fn steps_of(sheet: Sheet) -> List<List<Label>> {
 }
 
 fn expect_printable(puzzle: Puzzle, cast: Cast) {
-  svg = key_page(puzzle, longest_caption, cast)
-  sheet = Sheet.read(svg, :dejavu)
+  picture = svg(puzzle, longest_caption, cast)
+  sheet = Sheet.read(picture, :dejavu)
   steps = steps_of(sheet)
   expect steps.size == puzzle.steps.size
   for paper in Paper.all {
-    Printout { sheets, scale } = Printout.of(svg, paper)
+    Printout { sheets, scale } = Printout.of(picture, paper)
     expect sheets[0].holds(only_grid_of(sheet).area())
     expect sheet.labels.first_where(label => not sheets.any(area => area.holds(label.area)))?.words
       is none
@@ -290,9 +206,9 @@ fn lines_of(board: Board, step: Step) -> List<Html> {
 }
 
 fn expect_within_the_edge(prose: List<Html>) {
-  svg = page(1000, "", "<g font-size=\"{prose_size}\">\n{prose}</g>")
+  picture = handout.document(1000, "<g font-size=\"{prose_size}\">\n{prose}</g>")
   for font in Font.all {
-    sheet = Sheet.read(svg, font)
+    sheet = Sheet.read(picture, font)
     expect sheet.labels.first_where(label => label.area.right > sheet.paper.right - 10.0) is none
   }
 }
@@ -339,6 +255,6 @@ test "any sentence that a key could have is wrapped to fit the paper" (seed: u32
 
 test "no word of the key is cut off where there's no Helvetica or Arial" {
   puzzle = puzzle_of(8, :medium, 5)
-  sheet = Sheet.read(key_page(puzzle, ""), :dejavu)
+  sheet = Sheet.read(svg(puzzle, ""), :dejavu)
   expect sheet.labels.first_where(label => not sheet.paper.holds(label.area))?.words is none
 }
