@@ -1,7 +1,6 @@
-// How much room words need. SVG doesn't wrap text, and the reader's font is unknown, so each letter
-// is taken to be as wide as in Helvetica, Arial or DejaVu Sans, whichever is widest.
+// How much room words need. The reader's font is unknown, so each letter is taken to be as wide as
+// in Helvetica, Arial or DejaVu Sans, whichever is widest.
 import unicode
-import unicode/wrapping
 import ./direction
 
 pub type Weight = regular | bold
@@ -49,7 +48,7 @@ fn letter_width(letter: Char, weight: Weight) -> Int {
 }
 
 // Whether it's a Korean, Japanese or Chinese letter or mark. Their fonts draw each within a square.
-fn is_east_asian(letter: Char) -> Bool {
+pub fn is_east_asian(letter: Char) -> Bool {
   // These are emoji, which are wider.
   if letter is '〰' | '〽' | '🈀' { return false }
 
@@ -79,61 +78,4 @@ pub fn width(words: Str, type_size: Int, weight: Weight = :regular) -> Int {
 
   // The extra 2% is for kerning, and for a viewer that rounds each letter's width.
   (hundredths * type_size * 102).ceil_div(100 * 100)
-}
-
-// Breaks the words into lines at their spaces. A word that's wider than `room` gets its own line,
-// or several if it's Korean, Japanese or Chinese.
-pub fn wrapped(words: Str, type_size: Int, room: Int) -> List<Text> {
-  var lines = List<Text>()
-  for row in wrapping.at_spaces(words, F64(room), word => F64(width(word, type_size))) {
-    var line = ""
-    for piece in pieces_of(row) {
-      if not line.is_empty() and width("{line}{piece}", type_size) > room {
-        lines.push(replace(edit line, ""))
-      }
-
-      line.add(piece)
-    }
-
-    lines.push(line)
-  }
-
-  lines
-}
-
-// Cuts the words wherever a line may end without a space.
-fn pieces_of(words: Str) -> List<Text> {
-  var pieces: List<Text> = [""], before = ' '
-  for character in unicode.graphemes(words) {
-    letter = character.char_list()[0]
-    if may_end_line(before) and may_start_line(letter) { pieces.push("") }
-    pieces[pieces.size - 1].add(character)
-    before = letter
-  }
-
-  pieces
-}
-
-// A sign such as ♪ or … may, since these languages use them with no space.
-fn may_end_line(letter: Char) -> Bool {
-  if unicode.category(letter) is :open_punctuation | :initial_punctuation { return false }
-  is_east_asian(letter) or (Int(letter) > 127 and unicode.is_punctuation_or_symbol(letter))
-}
-
-// This leaves out 。 and 、, and other marks that belong with what's before them, such as ！ and
-// ー.
-fn may_start_line(letter: Char) -> Bool {
-  is_east_asian(letter) and unicode.category(letter) is :other_letter | :open_punctuation
-}
-
-// Whether a letter has so many accents that they could reach the line above or below.
-pub fn has_piled_accents(words: Str) -> Bool {
-  var pile = 0
-  for letter in unicode.nfd(words).chars {
-    is_accent = unicode.category(letter) is :nonspacing_mark | :enclosing_mark
-    if is_accent { pile += 1 } else if not unicode.is_default_ignorable(letter) { pile = 0 }
-    if pile > 2 { return true }
-  }
-
-  false
 }

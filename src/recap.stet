@@ -1,7 +1,7 @@
 // Lays out last issue's answer, which shares the foot of a page with the list of dogs. Lengths are
 // in tenths of a millimeter.
 import markup
-import ./lettering
+import ./line_breaks
 import ./lineup { Entry }
 import ./press { Style, line_height, smallest_type }
 import ./request { Dog }
@@ -49,7 +49,7 @@ fn with_panel(list: Roster, panel: Panel, left: Int, top: Int) -> Roster {
 }
 
 fn framed(last: Entry, place: WordsPlace) -> Panel {
-  caption = lettering.wrapped(last.caption(), smallest_type, words_width)
+  caption = line_breaks.wrapped(last.caption(), smallest_type, words_width)
   words_height = line_height(heading_size) + caption.size * line_height(smallest_type)
   grid = last.puzzle.board.side * square
 

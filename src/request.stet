@@ -1,7 +1,6 @@
 // Reads the file in which an editor asks for a newsletter page.
 import unicode
 import ./board { Side, min_side }
-import ./lettering
 import ./solver { Grade }
 
 const max_puzzles = 4
@@ -138,7 +137,7 @@ fn dog_problem(dog: Dog) -> Text? {
     return "the character U+{Int(letter).hex(4).upper_ascii()} can't be printed"
   }
 
-  if lettering.has_piled_accents(words) { return "a letter has too many accents to fit its line" }
+  if has_piled_accents(words) { return "a letter has too many accents to fit its line" }
   none
 }
 
@@ -147,4 +146,16 @@ fn is_blank(letter: Char) -> Bool { letter.is_space() or unicode.is_default_igno
 // An SVG file can't hold U+FFFE or U+FFFF.
 fn is_unprintable(letter: Char) -> Bool {
   letter.is_unsafe_to_print() or letter is '\u{fffe}' | '\u{ffff}'
+}
+
+// Whether a letter has so many accents that they could reach the line above or below.
+fn has_piled_accents(words: Str) -> Bool {
+  var pile = 0
+  for letter in unicode.nfd(words).chars {
+    is_accent = unicode.category(letter) is :nonspacing_mark | :enclosing_mark
+    if is_accent { pile += 1 } else if not unicode.is_default_ignorable(letter) { pile = 0 }
+    if pile > 2 { return true }
+  }
+
+  false
 }

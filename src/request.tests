@@ -71,6 +71,10 @@ test "an accent doesn't count as a character" {
   expect refusal("puzzle: 4 easy 1\ndog: {letter.repeat(20)}, {letter.repeat(60)}") == ""
 }
 
+expect not has_piled_accents("Nguyễn Désiré")
+expect has_piled_accents("e\u{301}\u{301}\u{301}")
+expect has_piled_accents("é\u{301}\u{200d}\u{301}")
+
 expect refusal("paper: a4\npuzzle: 4 easy 1\npaper: a4") == "line 3: the paper was already given"
 expect refusal("").starts_with("a page needs") and refusal("dog: Rex").starts_with("a page needs")
 

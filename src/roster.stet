@@ -3,6 +3,7 @@ import markup
 import ./direction
 import ./drawing
 import ./lettering
+import ./line_breaks
 import ./press { Style, TypeSize, line_height, smallest_type }
 import ./request { Dog }
 import ./wording
@@ -13,8 +14,7 @@ const heading_words = "Meet the dogs in these yards"
 const heading_size = 40
 const heading_height = 80
 
-// `picture` has its top left corner at the origin. A stray stop is a 。 or a 、 that starts a line,
-// which it can only do after a space.
+// `picture` has its top left corner at the origin.
 pub data Roster { type_size: TypeSize, height: Int, picture: Html, has_stray_stop: Bool = false }
 
 type NotePlace = beside_name | below_name
@@ -65,11 +65,9 @@ fn arranged(dogs: [Dog], width: Int, size: TypeSize, columns: Int, place: NotePl
   for yard, dog in dogs {
     if yard > 0 and yard % columns == 0 { top = bottom + size / 4 }
     left = yard % columns * (column_width + gutter)
-    note = if dog.note.is_empty() { [] } else { lettering.wrapped(dog.note, size, note_width) }
+    note = if dog.note.is_empty() { [] } else { line_breaks.wrapped(dog.note, size, note_width) }
     if note.any(row => lettering.width(row, size) > note_width) { return none }
-    for at in 1..note.size {
-      if note[at].starts_with("。") or note[at].starts_with("、") { has_stray_stop = true }
-    }
+    if line_breaks.has_stray_stop(note) { has_stray_stop = true }
 
     name = direction.marked(dog.name, dog.name)
     rows = note.map(row => direction.marked(row, dog.note))

@@ -1,7 +1,7 @@
 // Lays out the strip of answers for the back page. Lengths are in tenths of a millimeter.
 import markup
 import ./drawing { cell_size }
-import ./lettering
+import ./line_breaks
 import ./lineup { Entry }
 import ./press { Style, line_height, smallest_type }
 import ./puzzle { Puzzle }
@@ -36,7 +36,7 @@ fn beside_its_words(entry: Entry) -> Html {
 
 fn in_a_row(entries: [Entry]) -> Html {
   slot = (width - 2 * margin) / entries.size
-  captions = entries.map(entry => lettering.wrapped(entry.caption(), smallest_type, slot - gap))
+  captions = entries.map(entry => line_breaks.wrapped(entry.caption(), smallest_type, slot - gap))
   caption_lines = captions.map(rows => rows.size).max() else panic("there's a puzzle")
   caption_height = caption_lines * line_height(smallest_type) + gap / 2
   heading_height = line_height(heading_size) + gap / 2
