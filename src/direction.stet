@@ -7,14 +7,28 @@ const start_left_to_right = '\u{2066}'
 const start_right_to_left = '\u{2067}'
 const end = '\u{2069}'
 
-// Marks `part`, which is some or all of `whole`, to run the way that the first letter of `whole`
-// does, and to leave the words around it in order. Words with nothing to reorder get no marks.
-pub fn marked(part: Str, whole: Str) -> Text {
-  letters = whole.char_list()
-  if not letters.any(is_right_to_left) { return part }
+// Marks the words to run the way that their first letter does, and to leave the words around them
+// in order.
+pub fn marked(words: Str) -> Text { enclosed(words, start_of(words)) }
+
+// Marks each line that `whole` was broken into, to run the way that the first letter of `whole`
+// does.
+pub fn marked_lines(lines: [Text], whole: Str) -> List<Text> {
+  start = start_of(whole)
+  lines.map(line => enclosed(line, start))
+}
+
+// Words with nothing to reorder get no marks.
+fn start_of(words: Str) -> Char? {
+  letters = words.char_list()
+  if not letters.any(is_right_to_left) { return none }
 
   is_reversed = letters.first_where(unicode.is_letter) is some(first) and is_right_to_left(first)
-  "{if is_reversed { start_right_to_left } else { start_left_to_right }}{part}{end}"
+  if is_reversed { start_right_to_left } else { start_left_to_right }
+}
+
+fn enclosed(words: Str, start: Char?) -> Text {
+  if start is some(mark) { "{mark}{words}{end}" } else { words }
 }
 
 // The marks take no room.

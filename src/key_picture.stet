@@ -81,7 +81,7 @@ pub fn has_room_for(name: Str) -> Bool {
 // Gives each listed name its own direction, and keeps it on one line.
 fn as_shown(cast: Cast) -> Cast {
   :listed(names) = cast else return cast
-  :listed(names.map(name => direction.marked(name, name).replace(" ", held_space)))
+  :listed(names.map(name => direction.marked(name).replace(" ", held_space)))
 }
 
 // Breaks the words into lines that start at x.

@@ -19,15 +19,22 @@ pub data Roster { type_size: TypeSize, height: Int, picture: Html, has_stray_sto
 
 type NotePlace = beside_name | below_name
 
-// Each is a number of columns, and where the notes go. Beside the names, they only look tidy in
-// one.
-const arrangements: List<(Int, NotePlace)> = [
-  (1, :beside_name),
-  (1, :below_name),
-  (2, :below_name),
-  (3, :below_name),
-  (4, :below_name),
+data Arrangement { columns: Int, place: NotePlace }
+
+// Beside the names, the notes only look tidy in one column.
+const arrangements: List<Arrangement> = [
+  Arrangement { columns: 1, place: :beside_name },
+  Arrangement { columns: 1, place: :below_name },
+  Arrangement { columns: 2, place: :below_name },
+  Arrangement { columns: 3, place: :below_name },
+  Arrangement { columns: 4, place: :below_name },
 ]
+
+// Where the parts of each dog's listing go, from its top left corner.
+data Template { size: TypeSize, width: Int, name_x: Int, note_x: Int, note_y: Int }
+
+// One dog's letter, name and note. `lines` is the note, wrapped.
+data Listing { yard: Int, dog: Dog, lines: List<Text> }
 
 // Returns each way to list the dogs within `width`, for the page to choose from.
 pub fn choices(dogs: [Dog], width: Int) -> List<Roster> {
@@ -39,45 +46,81 @@ pub fn choices(dogs: [Dog], width: Int) -> List<Roster> {
 
   var rosters = List<Roster>()
   for size in type_sizes {
-    for (columns, place) in arrangements {
-      if arranged(dogs, width, size, columns, place) is some(roster) { rosters.push(roster) }
+    for arrangement in arrangements {
+      template = Template.of(dogs, width, size, arrangement) else continue
+      listings = template.listings(dogs) else continue
+      rosters.push(arranged(listings, template, arrangement.columns, width))
     }
   }
 
   rosters
 }
 
-// Lists the dogs across the columns and then down. Returns none if a name or a word is too wide.
-fn arranged(dogs: [Dog], width: Int, size: TypeSize, columns: Int, place: NotePlace) -> Roster? {
-  column_width = (width + gutter) / columns - gutter
+// Returns none if a name is too wide for its column.
+fn Template.of(
+  dogs: [Dog],
+  whole_width: Int,
+  size: TypeSize,
+  arrangement: Arrangement,
+) -> Template? {
+  width = (whole_width + gutter) / arrangement.columns - gutter
   name_x = line_height(size) + size / 2
   names_end = name_x + try dogs.map(dog => lettering.width(dog.name, size, :bold)).max()
-  if names_end > column_width { return none }
+  if names_end > width { return none }
 
-  (note_x, note_y) = match place {
+  (note_x, note_y) = match arrangement.place {
     :beside_name => (names_end + size / 2, 0)
     :below_name => (name_x, line_height(size))
   }
 
-  note_width = column_width - note_x
-  var parts: List<Html> = [heading(width)], top = heading_height, bottom = heading_height
-  var has_stray_stop = false
-  for yard, dog in dogs {
-    if yard > 0 and yard % columns == 0 { top = bottom + size / 4 }
-    left = yard % columns * (column_width + gutter)
-    note = if dog.note.is_empty() { [] } else { line_breaks.wrapped(dog.note, size, note_width) }
-    if note.any(row => lettering.width(row, size) > note_width) { return none }
-    if line_breaks.has_stray_stop(note) { has_stray_stop = true }
+  Template { size, width, name_x, note_x, note_y }
+}
 
-    name = direction.marked(dog.name, dog.name)
-    rows = note.map(row => direction.marked(row, dog.note))
-    parts.push(tag(left, top, size, yard))
-    parts.push(press.line(left + name_x, top, Style { size, weight: :bold }, name))
-    parts.push(press.lines(left + note_x, top + note_y, Style { size }, rows))
-    bottom = max(bottom, top + max(line_height(size), note_y + note.size * line_height(size)))
+// Wraps each dog's note. Returns none if a word is too wide.
+fn Template.listings(self, dogs: [Dog]) -> List<Listing>? {
+  room = @width - @note_x
+  var listings = List<Listing>()
+  for yard, dog in dogs {
+    lines = if dog.note.is_empty() { [] } else { line_breaks.wrapped(dog.note, @size, room) }
+    if lines.any(line => lettering.width(line, @size) > room) { return none }
+    listings.push(Listing { yard, dog, lines })
   }
 
-  Roster { type_size: size, height: bottom, picture: Html.join(parts), has_stray_stop }
+  listings
+}
+
+fn Template.height_of(self, listing: Listing) -> Int {
+  max(line_height(@size), @note_y + listing.lines.size * line_height(@size))
+}
+
+// Places the listings across the columns and then down.
+fn arranged(listings: [Listing], template: Template, columns: Int, width: Int) -> Roster {
+  var parts: List<Html> = [heading(width)], top = heading_height, bottom = heading_height
+  for row in listings.chunks(columns) {
+    for column, listing in row {
+      parts.push(template.drawn(listing, column * (template.width + gutter), top))
+      bottom = max(bottom, top + template.height_of(listing))
+    }
+
+    top = bottom + template.size / 4
+  }
+
+  Roster {
+    type_size: template.size,
+    height: bottom,
+    picture: Html.join(parts),
+    has_stray_stop: listings.any(listing => line_breaks.has_stray_stop(listing.lines)),
+  }
+}
+
+fn Template.drawn(self, listing: Listing, left: Int, top: Int) -> Html {
+  name = direction.marked(listing.dog.name)
+  note = direction.marked_lines(listing.lines, listing.dog.note)
+  Html.join([
+    tag(left, top, @size, listing.yard),
+    press.line(left + @name_x, top, Style { size: @size, weight: :bold }, name),
+    press.lines(left + @note_x, top + @note_y, Style { size: @size }, note),
+  ])
 }
 
 fn heading(width: Int) -> Html {
