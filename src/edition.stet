@@ -1,5 +1,6 @@
 // All that's saved for one newsletter page.
 import ./key_picture
+import ./key_prose
 import ./lineup { Lineup }
 import ./newsletter { Grid }
 import ./request { Fault, Request }
@@ -13,7 +14,7 @@ pub data Edition { companions: List<File>, page: File, summary: List<Text> }
 
 // Each file's name starts with `name`.
 pub fn Edition.make(name: Str, request: Request) -> Edition {
-  if request.dogs.first_where(dog => not key_picture.has_room_for(dog.name)) is some(dog) {
+  if request.dogs.first_where(dog => not key_prose.has_room_for(dog.name)) is some(dog) {
     fail Fault { line: dog.line, problem: "this name is too wide for the keys" }
   }
 

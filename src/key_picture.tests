@@ -4,6 +4,7 @@ import ./board { Board, Index, Kind, Side, Unit }
 import ./deduction { Confinement, Deduction, Group }
 import ./fonts { Font }
 import ./handout { expect_one_grid, longest_caption, read_photocopy }
+import ./key_prose { has_room_for }
 import ./printed { letters_for, only_grid_of }
 import ./printer { Printout }
 import ./request { Paper }
@@ -141,9 +142,6 @@ test "a key has room for any Korean, Japanese or Chinese name, whole" (seed: u32
   }
 }
 
-expect has_room_for("س".repeat(20))
-expect not has_room_for("\u{fdfd}".repeat(4))
-
 // Returns the labels of each step: its number, and then its lines.
 fn steps_of(sheet: Sheet) -> List<List<Label>> {
   var steps = List<List<Label>>()
@@ -198,15 +196,13 @@ test "the largest key prints on several sheets, with its grid and each step whol
   for _ in 0..20 { expect_printable(puzzle, random_cast(edit rng, 26)) }
 }
 
-fn lines_of(board: Board, step: Step) -> List<Html> {
-  var prose = List<Html>(), y = 40
-  lines = wrapped(wording.explain(board, step), margin + 30, :invented)
-  add_paragraph(edit prose, edit y, margin + 30, lines)
-  prose
+fn lines_of(board: Board, step: Step) -> List<Text> {
+  key_prose.wrapped_by_count(wording.explain(board, step))
 }
 
-fn expect_within_the_edge(prose: List<Html>) {
-  picture = handout.document(1000, "<g font-size=\"{prose_size}\">\n{prose}</g>")
+fn expect_within_the_edge(lines: List<Text>) {
+  (prose, _) = written(Prose { opening: [], steps: [lines] })
+  picture = handout.document(1000, "<g font-size=\"{key_prose.type_size}\">\n{prose}</g>")
   for font in Font.all {
     sheet = Sheet.read(picture, font)
     expect sheet.labels.first_where(label => label.area.right > sheet.paper.right - 10.0) is none
@@ -229,9 +225,9 @@ test "the longest sentences are wrapped to fit the paper" {
       crossed: [],
     },
   )
-  prose = lines_of(board, step)
-  expect prose.size > 1
-  expect_within_the_edge(prose)
+  lines = lines_of(board, step)
+  expect lines.size > 1
+  expect_within_the_edge(lines)
 }
 
 test "any sentence that a key could have is wrapped to fit the paper" (seed: u32) {

@@ -1,13 +1,12 @@
 // Where a line may break. SVG doesn't wrap text itself.
 import unicode
-import unicode/wrapping
 import ./lettering { is_east_asian, width }
 
 // Breaks the words into lines at their spaces. A word that's wider than `room` gets its own line,
 // or several if it's Korean, Japanese or Chinese.
 pub fn wrapped(words: Str, type_size: Int, room: Int) -> List<Text> {
   var lines = List<Text>()
-  for row in wrapping.at_spaces(words, F64(room), word => F64(width(word, type_size))) {
+  for row in filled(words.words().map(word => "{word}"), type_size, room) {
     var line = ""
     for piece in pieces_of(row) {
       if not line.is_empty() and width("{line}{piece}", type_size) > room {
@@ -18,6 +17,24 @@ pub fn wrapped(words: Str, type_size: Int, room: Int) -> List<Text> {
     }
 
     lines.push(line)
+  }
+
+  lines
+}
+
+// Puts as many of the words on each line as fit. It never breaks one, even at a space.
+pub fn filled(words: [Text], type_size: Int, room: Int) -> List<Text> {
+  space = width(" ", type_size)
+  var lines = List<Text>(), used = 0
+  for word in words {
+    needed = width(word, type_size)
+    if not lines.is_empty() and used + space + needed <= room {
+      lines[lines.size - 1].add(" {word}")
+      used += space + needed
+    } else {
+      lines.push(word)
+      used = needed
+    }
   }
 
   lines

@@ -81,7 +81,7 @@ fn Template.listings(self, dogs: [Dog]) -> List<Listing>? {
   room = @width - @note_x
   var listings = List<Listing>()
   for yard, dog in dogs {
-    lines = if dog.note.is_empty() { [] } else { line_breaks.wrapped(dog.note, @size, room) }
+    lines = line_breaks.wrapped(dog.note, @size, room)
     if lines.any(line => lettering.width(line, @size) > room) { return none }
     listings.push(Listing { yard, dog, lines })
   }
