@@ -2,11 +2,10 @@
 import markup
 import ./board { Board, Side }
 import ./drawing
+import ./foot { Foot }
 import ./lineup { Entry }
 import ./press { Style, line_height, smallest_type }
-import ./recap
 import ./request { Dog, Fault, Paper }
-import ./roster { Roster }
 import ./wording
 
 // This is a little over 12 mm, for the letters that lean out of their places.
@@ -44,61 +43,53 @@ pub data Grid { board: Board, caption: Text }
 // The grids go in rows of `across`, and each is at most `room` wide.
 data Plan { across: Int, rows: Int, room: Int }
 
+// All that decides how much room the grids can leave for the foot of the page.
+data Space { paper: Paper, grid_count: Int, largest_side: Side }
+
 // Fails if there's no room for the dogs' words, or for `last`, which is last issue's puzzle.
 pub fn page(paper: Paper, grids: [Grid], dogs: [Dog], last: Entry? = none) -> Text {
-  side = grids.map(grid => grid.board.side).max() else panic("a page has a puzzle")
-  list = fitted_roster(paper, grids.size, side, dogs, last) else {
-    if last is some(entry) and fitted_roster(paper, grids.size, side, dogs) is not none {
-      problem = "there's no room on the page for last issue's answer"
-      fail Fault { line: entry.order.line, problem }
-    }
-
-    at = find_first_without_room(paper, grids.size, side, dogs)
-    fail Fault { line: dogs[at].line, problem: "there's no room on the page for this dog's words" }
-  }
-
+  largest_side = grids.map(grid => grid.board.side).max() else panic("a page has a puzzle")
+  space = Space { paper, grid_count: grids.size, largest_side }
+  chosen = space.best_foot(dogs, last) else fail space.lack_of_room(dogs, last)
   body = Html.join([
     header(paper),
-    puzzles(paper, grids, height_below_header(paper) - list.height),
-    press.placed(margin, paper.height - margin - list.height, list.picture),
+    puzzles(paper, grids, height_below_header(paper) - chosen.height),
+    press.placed(margin, paper.height - margin - chosen.height, chosen.picture),
   ])
   press.document(paper.width, paper.height, "The puzzle page", body)
 }
 
-// Chooses how to put the dogs and any last answer below `count` grids, of which the largest has
-// this side. Well-broken notes matter most, then roomy squares, large type and larger grids.
-fn fitted_roster(
-  paper: Paper,
-  count: Int,
-  side: Side,
-  dogs: [Dog],
-  last: Entry? = none,
-) -> Roster? {
-  width = printable_width(paper)
-  lists = match last {
-    some(entry) => recap.choices(entry, dogs, width)
-    none => roster.choices(dogs, width)
-  }
-
-  lists
-    .filter(list => square_above(list, paper, count, side) >= min_square)
+// Returns none if no foot fits below the grids. Well-broken notes matter most, then roomy squares,
+// large type and larger grids.
+fn Space.best_foot(self, dogs: [Dog], last: Entry? = none) -> Foot? {
+  foot.choices(dogs, last, printable_width(@paper))
+    .filter(choice => @square_above(choice) >= min_square)
     .max_by(
-      list => (
-        not list.has_stray_stop,
-        min(square_above(list, paper, count, side), roomy_square),
-        list.type_size,
-        -list.height,
+      choice => (
+        not choice.has_stray_stop,
+        min(@square_above(choice), roomy_square),
+        choice.type_size,
+        -choice.height,
       )
     )
 }
 
-fn square_above(list: Roster, paper: Paper, count: Int, side: Side) -> Int {
-  plan(paper, count, height_below_header(paper) - list.height).room / side
+// Returns the width of the smallest squares on a page with this foot.
+fn Space.square_above(self, choice: Foot) -> Int {
+  plan(@paper, @grid_count, height_below_header(@paper) - choice.height).room / @largest_side
 }
 
-fn find_first_without_room(paper: Paper, count: Int, side: Side, dogs: [Dog]) -> Int {
-  for at in 0..dogs.size {
-    if fitted_roster(paper, count, side, dogs[..at + 1]) is none { return at }
+// Says which line is at fault when no foot fits.
+fn Space.lack_of_room(self, dogs: [Dog], last: Entry?) -> Fault {
+  if last is some(entry) and @best_foot(dogs) is not none {
+    problem = "there's no room on the page for last issue's answer"
+    return Fault { line: entry.order.line, problem }
+  }
+
+  for at, dog in dogs {
+    if @best_foot(dogs[..at + 1]) is none {
+      return Fault { line: dog.line, problem: "there's no room on the page for this dog's words" }
+    }
   }
 
   panic("the puzzles fit by themselves")
@@ -136,15 +127,15 @@ fn header(paper: Paper) -> Html {
 fn puzzles(paper: Paper, grids: [Grid], height: Int) -> Html {
   Plan { across, rows, room } = plan(paper, grids.size, height)
   slot = printable_width(paper) / across
-  space = (height - rows * (above_grid + room)) / (rows + 1)
-  var parts = List<Html>(), top = margin + header_height + space
+  spacing = (height - rows * (above_grid + room)) / (rows + 1)
+  var parts = List<Html>(), top = margin + header_height + spacing
   for row in grids.chunks(across) {
     left = (paper.width - row.size * slot) / 2
     for at, grid in row {
       parts.push(puzzle(grid, left + at * slot + slot / 2, top, room))
     }
 
-    top += above_grid + room + space
+    top += above_grid + room + spacing
   }
 
   Html.join(parts)

@@ -1,52 +1,24 @@
-// Lays out last issue's answer, which shares the foot of a page with the list of dogs. Lengths are
-// in tenths of a millimeter.
+// Lays out the box that has last issue's answer. Lengths are in tenths of a millimeter.
 import markup
 import ./line_breaks
 import ./lineup { Entry }
 import ./press { Style, line_height, smallest_type }
-import ./request { Dog }
-import ./roster { Roster }
-import ./strip
+import ./solved_grid
 
 const square = 40
 const padding = 20
-const gap = 45
 const heading_size = 40
 
 // This holds the heading, or a caption whose number has six digits, on one line.
 const words_width = 470
 
 // The answer and its words, in a frame whose top left corner is at the origin.
-data Panel { width: Int, height: Int, picture: Html }
+pub data Panel { width: Int, height: Int, picture: Html }
 
 type WordsPlace = above_grid | beside_grid
 
-// Returns each way to list the dogs within `width` with the answer added, beside or below them.
-pub fn choices(last: Entry, dogs: [Dog], width: Int) -> List<Roster> {
-  var rosters = List<Roster>()
-  for place in WordsPlace.all {
-    panel = framed(last, place)
-    for list in roster.choices(dogs, width) {
-      top = if dogs.is_empty() { 0 } else { list.height + gap }
-      rosters.push(with_panel(list, panel, (width - panel.width) / 2, top))
-    }
-
-    if dogs.is_empty() { continue }
-    for list in roster.choices(dogs, width - panel.width - gap) {
-      rosters.push(with_panel(list, panel, width - panel.width, 0))
-    }
-  }
-
-  rosters
-}
-
-fn with_panel(list: Roster, panel: Panel, left: Int, top: Int) -> Roster {
-  Roster {
-    ..list,
-    height: max(list.height, top + panel.height),
-    picture: Html.join([list.picture, press.placed(left, top, panel.picture)]),
-  }
-}
+// Returns each shape that the box can take, for the page to choose from.
+pub fn choices(last: Entry) -> List<Panel> { WordsPlace.all.map(place => framed(last, place)) }
 
 fn framed(last: Entry, place: WordsPlace) -> Panel {
   caption = line_breaks.wrapped(last.caption(), smallest_type, words_width)
@@ -75,7 +47,7 @@ fn framed(last: Entry, place: WordsPlace) -> Panel {
     frame(width, height),
     press.line(words_x, words_y, heading, "Last issue's answer"),
     press.lines(words_x, words_y + line_height(heading_size), plain, caption),
-    strip.answer(last.puzzle, grid_x, grid_y, grid),
+    solved_grid.draw(last.puzzle, grid_x, grid_y, grid),
   ])
   Panel { width, height, picture }
 }

@@ -15,7 +15,7 @@ const heading_size = 40
 const heading_height = 80
 
 // `picture` has its top left corner at the origin.
-pub data Roster { type_size: TypeSize, height: Int, picture: Html, has_stray_stop: Bool = false }
+pub data Roster { type_size: TypeSize, height: Int, picture: Html, has_stray_stop: Bool }
 
 type NotePlace = beside_name | below_name
 
@@ -38,9 +38,7 @@ data Listing { yard: Int, dog: Dog, lines: List<Text> }
 
 // Returns each way to list the dogs within `width`, for the page to choose from.
 pub fn choices(dogs: [Dog], width: Int) -> List<Roster> {
-  if dogs.is_empty() {
-    return [Roster { type_size: smallest_type, height: 0, picture: "" }]
-  }
+  require not dogs.is_empty()
 
   if lettering.width(heading_words, heading_size, :bold) > width { return [] }
 

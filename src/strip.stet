@@ -1,18 +1,15 @@
 // Lays out the strip of answers for the back page. Lengths are in tenths of a millimeter.
 import markup
-import ./drawing { cell_size }
 import ./line_breaks
 import ./lineup { Entry }
 import ./press { Style, line_height, smallest_type }
-import ./puzzle { Puzzle }
+import ./solved_grid
 import ./wording
 
 const width = 1850
 const height = 700
 const margin = 30
 const gap = 40
-const heavy_line = 6
-const thin_line = 1.5
 const heading_size = 40
 
 pub fn answers(entries: [Entry]) -> Text {
@@ -30,7 +27,7 @@ fn beside_its_words(entry: Entry) -> Html {
   Html.join([
     press.lines(center, 230, heading, [wording.title, "The answer"]),
     press.line(center, 400, Style { size: 36, anchor: :middle }, entry.caption()),
-    answer(entry.puzzle, width - margin - room / 2, margin, room),
+    solved_grid.draw(entry.puzzle, width - margin - room / 2, margin, room),
   ])
 }
 
@@ -50,18 +47,8 @@ fn in_a_row(entries: [Entry]) -> Html {
     center = margin + at * slot + slot / 2
     caption = Style { size: smallest_type, anchor: :middle }
     parts.push(press.lines(center, top + heading_height, caption, captions[at]))
-    parts.push(answer(entry.puzzle, center, top + heading_height + caption_height, room))
+    parts.push(solved_grid.draw(entry.puzzle, center, top + heading_height + caption_height, room))
   }
 
   Html.join(parts)
-}
-
-// Draws the yards and their dogs, at most `room` wide.
-pub fn answer(puzzle: Puzzle, center: Int, top: Int, room: Int) -> Html {
-  square = room / puzzle.board.side
-  left = center - square * puzzle.board.side / 2
-  Html.join([
-    press.placed(left, top, drawing.yards(puzzle.board, square, heavy_line, thin_line)),
-    press.placed(left, top, drawing.dogs(puzzle), F64(square) / F64(cell_size)),
-  ])
 }
