@@ -1,13 +1,11 @@
 // All that's saved for one newsletter page.
-import ./key_picture
 import ./key_prose
 import ./lineup { Lineup }
 import ./newsletter { Grid }
+import ./puzzle_files { File }
 import ./request { Fault, Request }
 import ./strip
 import ./wording { Cast }
-
-pub data File { name: Text, contents: Text }
 
 // `companions` are the page's keys and then its answers. `summary` is the lines to print.
 pub data Edition { companions: List<File>, page: File, summary: List<Text> }
@@ -29,20 +27,9 @@ pub fn Edition.make(name: Str, request: Request) -> Edition {
   cast: Cast = :listed(request.dogs.map(dog => dog.name))
   var companions = List<File>(), summary = List<Text>()
   for entry in entries {
-    puzzle = entry.puzzle
-    stem = "{name}-{wording.file_label(puzzle, entry.order.seed)}"
-    companions.push(File {
-      name: "{stem}-key.txt",
-      contents: wording.key_text(puzzle, entry.order.seed, cast),
-    })
-
-    companions.push(File {
-      name: "{stem}-key.svg",
-      contents: key_picture.svg(puzzle, entry.caption(), cast),
-    })
-
+    companions += puzzle_files.keys(name, entry.puzzle, entry.order.seed, cast)
     summary.push(entry.caption())
-    summary.push(wording.grade_line(puzzle))
+    summary.push(wording.grade_line(entry.puzzle))
   }
 
   companions.push(File { name: "{name}-answers.svg", contents: strip.answers(entries) })

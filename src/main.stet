@@ -5,20 +5,15 @@ import io
 import system
 import ./board { Side }
 import ./edition { Edition }
-import ./key_picture
 import ./lineup { GaveUp }
 import ./maker
-import ./puzzle { Puzzle }
-import ./puzzle_picture
+import ./puzzle_files { File, single_name }
 import ./request { Fault, Request }
 import ./solver { Grade }
 import ./wording
 
 // A seed that's picked at random is short enough to read off a printed page and type in again.
 const random_seeds = 1_000_000
-
-// The files of a puzzle that's made alone start with this.
-const single_name = "dogs"
 
 // Makes a Dogs Avoiding Eye Contact puzzle, and saves it and its key in FOLDER.
 data Options {
@@ -40,29 +35,20 @@ Options is cli.Cli {
   page as "--page FILE"
 }
 
-// The names say which puzzle the files are for, so one puzzle can't end up with another's key.
-fn save(folder: Path, puzzle: Puzzle, seed: u64) -> List<Text> {
-  stem = "{single_name}-{wording.file_label(puzzle, seed)}"
-  caption = wording.caption(puzzle, seed)
-  files: List<(Text, Text)> = [
-    ("{stem}-key.txt", wording.key_text(puzzle, seed)),
-    ("{stem}-key.svg", key_picture.svg(puzzle, caption)),
-    // This is last, so that a puzzle is never left without its key.
-    ("{stem}-puzzle.svg", puzzle_picture.svg(puzzle.board, caption)),
-  ]
+fn save(folder: Path, files: [File]) {
   io.make_folders(folder)
-  for (name, contents) in files { io.save("{folder}/{name}", contents) }
-  files.map(((name, _)) => name)
+  for file in files { io.save("{folder}/{file.name}", file.contents) }
 }
 
 fn make_puzzle(folder: Path, side: Side, grade: Grade, seed: u64) -> u8 {
   puzzle = maker.make(side, grade, seed)
     else return io.report(1, "dogs: the search gave up on seed {seed}, so try another")
 
-  names = save(folder, puzzle, seed) catch e { return io.report(1, "dogs: {e}") }
+  files = puzzle_files.single(puzzle, seed)
+  save(folder, files) catch e { return io.report(1, "dogs: {e}") }
   Console.print(wording.caption(puzzle, seed))
   Console.print(wording.grade_line(puzzle))
-  for name in names { Console.print("Saved {name}") }
+  for file in files { Console.print("Saved {file.name}") }
   0
 }
 

@@ -1,6 +1,8 @@
 // These tests run the real main on a simulated machine.
 import server/scenarios { CommandResult, check_concurrent, read_file, run_command, write_file }
+import ./key_picture
 import ./newsletter
+import ./puzzle_picture
 import ./samples { puzzle_of }
 import ./strip
 
