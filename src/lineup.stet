@@ -38,25 +38,43 @@ pub fn Lineup.make(orders: [Order], last_order: Order?) -> Lineup {
 
   var entries = List<Entry>()
   for order in orders {
-    puzzle = maker.make(order.side, order.grade, order.seed) else fail GaveUp { order }
-    if entries.first_where(entry => entry.puzzle.dogs == puzzle.dogs) is some(twin) {
+    entry = Entry.make(order)
+    if entry.twin_among(entries) is some(twin) {
       fail Fault {
         line: order.line,
         problem: "this puzzle has the same answer as an earlier one ({twin.caption()}), so try another number",
       }
     }
 
-    entries.push(Entry { order, puzzle })
+    entries.push(entry)
   }
 
   order = last_order else return Lineup { entries, last: none }
-  puzzle = maker.make(order.side, order.grade, order.seed) else fail GaveUp { order }
-  if entries.first_where(entry => entry.puzzle.dogs == puzzle.dogs) is some(twin) {
+  last = Entry.make(order)
+  if last.twin_among(entries) is some(twin) {
     fail Fault {
       line: order.line,
       problem: "last issue's answer would give away the puzzle on line {twin.order.line}, so try another number there",
     }
   }
 
-  Lineup { entries, last: Entry { order, puzzle } }
+  Lineup { entries, last }
+}
+
+fn Entry.make(order: Order) -> Entry {
+  claim if succeeds {
+    result.order == order and maker.make(order.side, order.grade, order.seed) == result.puzzle
+  }
+
+  puzzle = maker.make(order.side, order.grade, order.seed) else fail GaveUp { order }
+  Entry { order, puzzle }
+}
+
+// Returns the first of `others` that has the same answer.
+fn Entry.twin_among(self, others: [Entry]) -> read Entry? {
+  claim if result is none {
+    every other in others { other.puzzle.dogs != @puzzle.dogs }
+  }
+
+  others.first_where(other => other.puzzle.dogs == @puzzle.dogs)
 }

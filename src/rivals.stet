@@ -1,5 +1,5 @@
 // Searches for answers other than the intended one.
-import ./board { Board, Cell, Index, Kind, Unit, is_answer }
+import ./board { Board, Cell, Index, Kind, Unit }
 import ./deduction { open_in }
 
 // Returns an answer among the `open` cells that has a dog on `stray`. It keeps the `intended` dogs
