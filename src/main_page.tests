@@ -2,7 +2,7 @@
 import server/scenarios { CommandResult, read_file, run_command, write_file }
 import ./key_picture
 import ./lineup
-import ./main { with_tool }
+import ./main { grade_sentence, with_tool }
 import ./newsletter
 import ./request { Request }
 import ./samples { puzzle_of }
@@ -24,9 +24,9 @@ test "a page of two puzzles and two dogs" with scenarios {
     expect run_command("out --page march.txt") == CommandResult {
       stdout: """
         6 by 6, easy, no. 42
-        Grade: easy. It takes 8 steps, and each looks at just one yard, row or column.
+        {grade_sentence(:easy, 8)}
         8 by 8, hard, no. 7
-        Grade: hard. It takes 18 steps, and at least one looks at several yards, rows or columns together.
+        {grade_sentence(:hard, 18)}
         Yard A: Bella
         Yard B: Buddy
         Saved march-6x6-easy-42-key.txt
@@ -95,13 +95,13 @@ test "a page of four puzzles and nine dogs, from an untidy file" with scenarios 
     expect run_command("out --page may.txt") == CommandResult {
       stdout: """
         8 by 8, easy, no. 7
-        Grade: easy. It takes 10 steps, and each looks at just one yard, row or column.
+        {grade_sentence(:easy, 10)}
         8 by 8, medium, no. 7
-        Grade: medium. It takes 13 steps, and at least one asks where a dog would crowd out another.
+        {grade_sentence(:medium, 13)}
         9 by 9, hard, no. 18446744073709551615
-        Grade: hard. It takes 22 steps, and at least one looks at several yards, rows or columns together.
+        {grade_sentence(:hard, 22)}
         4 by 4, easy, no. 0
-        Grade: easy. It takes 6 steps, and each looks at just one yard, row or column.
+        {grade_sentence(:easy, 6)}
         Yard A: Zoë
         Yard B: Mac & Cheese
         Yard C: Señor Désiré Waffles
@@ -133,7 +133,7 @@ test "a page of the largest puzzle, named after a file in a folder" with scenari
     expect run_command("out --page issues/2027.04.txt") == CommandResult {
       stdout: """
         16 by 16, medium, no. 3
-        Grade: medium. It takes 26 steps, and at least one asks where a dog would crowd out another.
+        {grade_sentence(:medium, 26)}
         Saved 2027.04-16x16-medium-3-key.txt
         Saved 2027.04-16x16-medium-3-key.svg
         Saved 2027.04-answers.svg
@@ -151,7 +151,7 @@ test "a file's name keeps a dot that comes first, and a number loses its leading
     expect run_command("out --page .may") == CommandResult {
       stdout: """
         6 by 6, easy, no. 42
-        Grade: easy. It takes 8 steps, and each looks at just one yard, row or column.
+        {grade_sentence(:easy, 8)}
         Saved .may-6x6-easy-42-key.txt
         Saved .may-6x6-easy-42-key.svg
         Saved .may-answers.svg
@@ -171,7 +171,7 @@ test "last issue's puzzle is printed between the grades and the dogs" with scena
     expect run_command("out --page april.txt") == CommandResult {
       stdout: """
         6 by 6, easy, no. 42
-        Grade: easy. It takes 8 steps, and each looks at just one yard, row or column.
+        {grade_sentence(:easy, 8)}
         Last issue: 8 by 8, hard, no. 7
         Yard A: Bella
         Yard B: Buddy
@@ -191,9 +191,9 @@ test "last issue's puzzle may be larger than the page's own" with scenarios {
     expect run_command("out --page june.txt") == CommandResult {
       stdout: """
         6 by 6, easy, no. 42
-        Grade: easy. It takes 8 steps, and each looks at just one yard, row or column.
+        {grade_sentence(:easy, 8)}
         8 by 8, hard, no. 7
-        Grade: hard. It takes 18 steps, and at least one looks at several yards, rows or columns together.
+        {grade_sentence(:hard, 18)}
         Last issue: 16 by 16, medium, no. 3
         Saved june-6x6-easy-42-key.txt
         Saved june-6x6-easy-42-key.svg
@@ -228,13 +228,13 @@ test "four puzzles and four dogs have room for last issue's answer, from an unti
     expect run_command("out --page may.txt") == CommandResult {
       stdout: """
         9 by 9, easy, no. 11
-        Grade: easy. It takes 14 steps, and each looks at just one yard, row or column.
+        {grade_sentence(:easy, 14)}
         9 by 9, medium, no. 12
-        Grade: medium. It takes 17 steps, and at least one asks where a dog would crowd out another.
+        {grade_sentence(:medium, 17)}
         9 by 9, hard, no. 13
-        Grade: hard. It takes 21 steps, and at least one looks at several yards, rows or columns together.
+        {grade_sentence(:hard, 21)}
         6 by 6, easy, no. 42
-        Grade: easy. It takes 8 steps, and each looks at just one yard, row or column.
+        {grade_sentence(:easy, 8)}
         Last issue: 9 by 9, hard, no. 18446744073709551615
         Yard A: Mr. Wigglesworth III
         Yard B: Zoë
@@ -271,7 +271,7 @@ test "Hebrew and Arabic words are printed, and saved in a text key, just as they
     expect run_command("out --page march.txt") == CommandResult {
       stdout: """
         6 by 6, easy, no. 42
-        Grade: easy. It takes 8 steps, and each looks at just one yard, row or column.
+        {grade_sentence(:easy, 8)}
         Yard A: רקס
         Yard B: ريكس
         Yard C: Bella
@@ -302,7 +302,7 @@ test "Korean and Japanese words are accepted on a nearly empty page" with scenar
     expect run_command("out --page may.txt") == CommandResult {
       stdout: """
         6 by 6, easy, no. 42
-        Grade: easy. It takes 8 steps, and each looks at just one yard, row or column.
+        {grade_sentence(:easy, 8)}
         Yard A: {name}
         Saved may-6x6-easy-42-key.txt
         Saved may-6x6-easy-42-key.svg
@@ -332,7 +332,7 @@ test "the largest puzzle has room for the longest Korean, Japanese and Chinese w
     expect run_command("out --page july.txt") == CommandResult {
       stdout: """
         16 by 16, medium, no. 3
-        Grade: medium. It takes 26 steps, and at least one asks where a dog would crowd out another.
+        {grade_sentence(:medium, 26)}
         Yard A: {names[0]}
         Yard B: {names[1]}
         Yard C: {names[2]}

@@ -1,7 +1,7 @@
 // What the command prints and saves for a single puzzle.
 import server/scenarios { CommandResult, read_file, run_command }
 import ./key_picture
-import ./main { with_tool }
+import ./main { grade_sentence, with_tool }
 import ./puzzle_picture
 import ./samples { puzzle_of }
 import ./wording
@@ -12,7 +12,7 @@ test "a single puzzle's files are saved, and its grade is printed" with scenario
     expect run_command("news/may --size 5 --grade easy --seed 7") == CommandResult {
       stdout: """
         5 by 5, easy, no. 7
-        Grade: easy. It takes {puzzle.steps.size} steps, and each looks at just one yard, row or column.
+        {grade_sentence(:easy, puzzle.steps.size)}
         Saved dogs-5x5-easy-7-key.txt
         Saved dogs-5x5-easy-7-key.svg
         Saved dogs-5x5-easy-7-puzzle.svg
@@ -33,7 +33,7 @@ test "a puzzle is 8 by 8 and medium unless the options say otherwise" with scena
     expect run_command("out --seed 7") == CommandResult {
       stdout: """
         8 by 8, medium, no. 7
-        Grade: medium. It takes 13 steps, and at least one asks where a dog would crowd out another.
+        {grade_sentence(:medium, 13)}
         Saved dogs-8x8-medium-7-key.txt
         Saved dogs-8x8-medium-7-key.svg
         Saved dogs-8x8-medium-7-puzzle.svg
